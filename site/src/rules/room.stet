@@ -1,0 +1,86 @@
+// The parts of a room that never move, and the units that everything else is measured in.
+import ./vector { Vector }
+
+pub const room_width = 1280.0
+pub const room_height = 720.0
+pub const floor_y = 650.0
+
+// Time moves in fixed ticks, so a jump is the same on every screen.
+pub const ticks_per_second = 120
+pub const tick = 1.0 / F64(ticks_per_second)
+
+pub fn is_in_room(point: Vector) -> Bool {
+  0.0 <= point.x <= room_width and 0.0 <= point.y <= floor_y
+}
+
+// The nearest place at which something of this radius is clear of the walls, floor and ceiling.
+pub fn kept_in_room(point: Vector, radius: F64) -> Vector {
+  Vector(between(point.x, radius, room_width - radius), between(point.y, radius, floor_y - radius))
+}
+
+// Unlike `clamp`, this is in range even for a NaN.
+fn between(value: F64, low: F64, high: F64) -> F64 {
+  if value > high { high } else if value >= low { value } else { low }
+}
+
+// A level stretch that things land on from above, and pass through from below.
+pub data Ledge { left: F64, right: F64, top: F64 = floor_y }
+
+pub fn Ledge.spans(self, x: F64) -> Bool { @left <= x <= @right }
+pub fn Ledge.width(self) -> F64 { @right - @left }
+pub fn Ledge.middle(self) -> F64 { (@left + @right) / 2.0 }
+
+pub type FurnitureKind = boxes | dresser | shelf | cat_tree
+pub data Furniture { kind: FurnitureKind, ledge: Ledge }
+
+pub const radiator_width = 80.0
+pub const radiator_height = 76.0
+
+// `foot` is the middle of its bottom edge.
+pub data Radiator { foot: Vector }
+
+pub fn Radiator.touches(self, center: Vector, radius: F64) -> Bool {
+  nearest = Vector(
+    between(center.x, @foot.x - radiator_width / 2.0, @foot.x + radiator_width / 2.0),
+    between(center.y, @foot.y - radiator_height, @foot.y),
+  )
+  (center - nearest).length() <= radius
+}
+
+// A balloon floats at `home`. In a draft it goes `drift` further and comes back, every `period`
+// seconds.
+pub data Mooring { home: Vector, drift: Vector = Vector {}, period: F64 = 6.0 }
+
+// A heap of foam as the movers left it, with the middle of its base at `foot`.
+pub data Spill { foot: Vector, pieces: Size }
+
+pub data Room {
+  start: Vector,
+  wardrobe: Ledge,
+  furniture: List<Furniture> = [],
+  rugs: List<Ledge> = [],
+  radiators: List<Radiator> = [],
+  moorings: List<Mooring> = [],
+  spills: List<Spill> = [],
+}
+
+// The height of the first ledge that something meets as it falls at `x`, from one y to another.
+pub fn Room.landing(self, x: F64, from: F64, to: F64) -> F64? {
+  var highest: F64? = if to >= floor_y { floor_y } else { none }
+  if @wardrobe.is_crossed(x, from, to) { highest = @wardrobe.top }
+  for piece in @furniture {
+    if piece.ledge.is_crossed(x, from, highest else to) { highest = piece.ledge.top }
+  }
+
+  highest
+}
+
+fn Ledge.is_crossed(self, x: F64, from: F64, to: F64) -> Bool { @spans(x) and from <= @top <= to }
+
+pub fn Room.has_rug_at(self, feet: Vector) -> Bool {
+  @rugs.any(rug => rug.spans(feet.x) and rug.top == feet.y)
+}
+
+pub fn Room.has_radiator_at(self, center: Vector, radius: F64) -> Bool {
+  @radiators.any(radiator => radiator.touches(center, radius))
+}

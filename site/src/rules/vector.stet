@@ -1,0 +1,22 @@
+// A place or a velocity in a room, with y pointing down as it does on a canvas.
+pub data Vector { x: F64 = 0.0, y: F64 = 0.0 }
+pub Vector is vector
+
+pub fn Vector.new(x: F64, y: F64) -> Vector { Vector { x, y } }
+
+pub fn Vector.length(self) -> F64 { (@x * @x + @y * @y).sqrt() }
+
+// A vector of zero has no direction, so it stays zero.
+pub fn Vector.resized(self, length: F64) -> Vector {
+  current = @length()
+  if current == 0.0 { self } else { self * (length / current) }
+}
+
+pub fn Vector.at_most(self, length: F64) -> Vector {
+  if @length() > length { @resized(length) } else { self }
+}
+
+// The distance between the edges of two round things, whose radii add up to `reach`.
+pub fn gap_between(a: Vector, b: Vector, reach: F64) -> Size {
+  ((a - b).length() - reach).to_int_clamped().to_size_clamped()
+}
