@@ -1,0 +1,150 @@
+// The packing foam, and how it flies to a charged cat.
+import math { pi }
+import ./attraction { Attraction, Charge }
+import ./heaps { Heaps, cell_middle, cell_size, place_in_heap }
+import ./room { Room, Spill, is_in_room, kept_in_room, tick }
+import ./vector { Vector, gap_between }
+
+const piece_radius = cell_size / 2.0
+const piece_gravity = 900.0
+const air_drag = 3.0
+
+// This is under half a cell in a tick, so no piece can fall past its footing.
+const top_speed = 560.0
+
+// A piece that rolled faster would skip the next column, and heaps would spread out flat.
+const rolling_speed = 55.0
+
+// The attraction, in grams, that just balances gravity for a piece.
+const lifting_grams = 900.0
+
+const golden_angle = pi * (3.0 - 5.0.sqrt())
+
+// A piece has one state, so it can't be both loose and on the cat. `order` counts the pieces that
+// reached her before it.
+pub type Piece = resting(Vector) | flying(position: Vector, velocity: Vector) | worn(order: Size)
+
+pub fn Piece.is_worn(self) -> Bool { self is :worn(_) }
+
+spec fn is_accounted_for(piece: Piece) -> Bool {
+  match piece {
+    :resting(position) | :flying(position, _) => is_in_room(position)
+    :worn(_) => true
+  }
+}
+
+// The cat, as the foam feels her.
+pub data Fur { center: Vector, radius: F64, charge: Charge }
+
+pub type Foam { pub readonly pieces: List<Piece> }
+  // Every piece is somewhere in the room, either loose or on the cat.
+  claim every piece in @pieces { is_accounted_for(piece) }
+
+pub fn Foam.new(spills: [Spill]) -> Foam {
+  claim result.pieces.size == spills.sum(spill => spill.pieces)
+
+  var pieces = List<Piece>()
+  for spill in spills {
+    for index in 0..spill.pieces {
+      pieces.push(:resting(kept_in_room(place_in_heap(spill.foot, index), piece_radius)))
+    }
+  }
+
+  Foam { pieces }
+}
+
+pub fn Foam.worn(self) -> Size { @pieces.count(piece => piece.is_worn()) }
+
+pub fn Foam.loose(self) -> Size {
+  claim result + @worn() == @pieces.size
+
+  @pieces.count(piece => not piece.is_worn())
+}
+
+pub fn Foam.step(edit self, fur: Fur, room: Room) {
+  claim @pieces.size == old @pieces.size
+  claim every i in 0..@pieces.size {
+    if (old @pieces)[i].is_worn() { @pieces[i].is_worn() }
+  }
+
+  var heaps = @heaps(), worn = @worn()
+  for i in 0..@pieces.size {
+    (position, velocity) = match @pieces[i] {
+      :resting(position) => (position, Vector {})
+      :flying(position, velocity) => (position, velocity)
+      :worn(_) => continue
+    }
+
+    gap = gap_between(fur.center, position, fur.radius + piece_radius)
+    lift = Attraction(fur.charge, gap, worn).grams() / lifting_grams
+    pull = (fur.center - position).resized(lift * piece_gravity)
+    if lift > 1.0 and gap == 0 {
+      @pieces[i] = :worn(worn)
+      worn += 1
+    } else if lift > 1.0 or velocity.y < 0.0 {
+      @pieces[i] = flown(position, velocity, pull)
+    } else if @pieces[i] is not :resting(_) or not heaps.supports(position, room) {
+      @pieces[i] = fallen(position, velocity, pull, edit heaps, room)
+    }
+  }
+}
+
+// Lets go of every piece that she wears, from where it sat on her.
+pub fn Foam.shed(edit self, center: Vector) {
+  claim @pieces.size == old @pieces.size and @worn() == 0
+
+  for i in 0..@pieces.size {
+    if @pieces[i] is :worn(order) {
+      offset = place_on_fur(order)
+      @pieces[i] = flown(center + offset, offset + Vector(0.0, -260.0), Vector {})
+    }
+  }
+}
+
+// Where a piece sits, from her middle. They spiral outward like a sunflower's seeds.
+pub fn place_on_fur(order: Size) -> Vector {
+  angle = F64(order) * golden_angle + 3.6
+  Vector(angle.cos(), angle.sin()) * (200.0 + 26.0 * F64(order)).sqrt()
+}
+
+fn Foam.heaps(self) -> Heaps {
+  var heaps = Heaps()
+  for piece in @pieces {
+    if piece is :resting(position) { heaps.fill(position) }
+  }
+
+  heaps
+}
+
+fn flown(position: Vector, velocity: Vector, pull: Vector) -> Piece {
+  claim is_accounted_for(result) and not result.is_worn()
+
+  acceleration = pull + Vector(0.0, piece_gravity) - velocity * air_drag
+  next = (velocity + acceleration * tick).at_most(top_speed)
+  :flying(kept_in_room(position + next * tick, piece_radius), next)
+}
+
+fn fallen(
+  position: Vector,
+  velocity: Vector,
+  pull: Vector,
+  edit heaps: Heaps,
+  room: Room,
+) -> Piece {
+  claim is_accounted_for(result)
+
+  match heaps.footing(position, room) {
+    :air => flown(position, velocity, pull)
+    :buried => {
+      // Another piece got here first, so this one backs up the way that it came. If it went
+      // straight up, pieces that roll together would leapfrog each other across the floor.
+      back = Vector(velocity.x.sign(), 1.0) * cell_size
+      flown(position - back, Vector(velocity.x, 0.0), Vector {})
+    }
+    :slope(direction) => flown(position, Vector(direction * rolling_speed, 0.0), Vector {})
+    :firm => {
+      heaps.fill(position)
+      :resting(kept_in_room(Vector(position.x, cell_middle(position).y), piece_radius))
+    }
+  }
+}

@@ -1,0 +1,69 @@
+import ./attraction { full_charge }
+import ./room { floor_y, sample_room, ticks_per_second }
+
+fn heap_at(x: F64, pieces: Size) -> Foam { Foam([Spill { foot: Vector(x, floor_y), pieces }]) }
+
+fn fur_at(x: F64, charge: Charge) -> Fur { Fur { center: Vector(x, 626.0), radius: 24.0, charge } }
+
+fn Foam.run(edit self, fur: Fur, seconds: Int) {
+  room = sample_room()
+  for _ in 0..seconds * ticks_per_second { @step(fur, room) }
+}
+
+fn Foam.resting_places(self) -> List<Vector> {
+  @pieces.filter_map(piece => if piece is :resting(position) { some(position) } else { none })
+}
+
+test "a spill starts as a pyramid" {
+  expect heap_at(300.0, 4).resting_places()
+    == [Vector(305.0, 645.0), Vector(295.0, 645.0), Vector(305.0, 635.0), Vector(315.0, 645.0)]
+}
+
+test "foam ignores a cat who has no charge, or is far away" {
+  var foam = heap_at(300.0, 16)
+  foam.run(each(fur_at(300.0, 0), fur_at(600.0, full_charge)), 2)
+  expect foam == heap_at(300.0, 16)
+}
+
+test "foam flies to a charged cat nearby" {
+  var foam = heap_at(300.0, 9)
+  foam.run(fur_at(400.0, full_charge), 2)
+  expect (foam.worn(), foam.loose()) == (9, 0)
+}
+
+test "the foam that she wears smothers her pull on the rest" {
+  // With 20 pieces on her, 1,800 grams are halved to the 900 that only balance a piece.
+  var foam = heap_at(300.0, 49)
+  foam.run(fur_at(300.0, 1800), 3)
+  expect (foam.worn(), foam.loose()) == (20, 29)
+}
+
+test "foam stays on her when the charge has gone" {
+  var foam = heap_at(300.0, 9)
+  foam.run(fur_at(300.0, full_charge), 1)
+  foam.run(fur_at(300.0, 0), 1)
+  expect foam.worn() == 9
+}
+
+test "foam that's shed settles in a pile below her, with no two pieces in one place" {
+  x = each(24.0, 333.3, 700.0, 1256.0)
+  var foam = heap_at(300.0, 49)
+  foam.run(fur_at(300.0, full_charge), 2)
+  expect foam.worn() == 49
+
+  foam.shed(Vector(x, 610.0))
+  foam.run(fur_at(x, 0), 5)
+  places = foam.resting_places().map(cell_middle)
+  expect places.size == 49
+  expect places.all(place => (place.x - x).abs() < 100.0 and place.y > 540.0)
+  expect places.all(place => places.count(other => other == place) == 1)
+  expect places.any(place => place.y < 620.0)
+}
+
+test "foam that's shed over a shelf stays on it" {
+  var foam = heap_at(300.0, 9)
+  foam.run(fur_at(300.0, full_charge), 1)
+  foam.shed(Vector(900.0, 100.0))
+  foam.run(fur_at(300.0, 0), 5)
+  expect foam.resting_places().count(place => 360.0 < place.y < 400.0) == 9
+}
