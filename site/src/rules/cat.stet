@@ -1,0 +1,93 @@
+// How the cat runs, jumps and bounces. `foam` is always the number of pieces that she wears.
+import ./room { Room, kept_in_room, tick }
+import ./vector { Vector }
+
+pub const gravity = 1500.0
+
+const running_speed = 330.0
+const ground_acceleration = 2400.0
+const air_acceleration = 1100.0
+const jump_speed = 620.0
+
+// A rebound that's slower than this is just a landing.
+const slowest_bounce = 130.0
+
+// She can still jump for this long after she runs off an edge.
+const grace_ticks = 10
+
+pub table Steer | sign: F64 {
+  left          | -1.0
+  straight      | 0.0
+  right         | 1.0
+}
+
+pub fn radius_with(foam: Size) -> F64 { (24.0 * 24.0 + 24.0 * F64(foam)).sqrt() }
+
+// The share of her speed that she keeps when she hits something.
+pub fn bounciness_with(foam: Size) -> F64 { 0.92 * F64(foam) / (F64(foam) + 14.0) }
+
+pub data Cat {
+  feet: Vector,
+  velocity: Vector = Vector {},
+  radius: F64 = radius_with(0),
+  facing: F64 = 1.0,
+  is_on_ground: Bool = true,
+  ticks_to_jump: Size = grace_ticks,
+}
+
+pub fn Cat.center(self) -> Vector { @feet - Vector(0.0, @radius) }
+
+pub fn Cat.steer(edit self, steer: Steer) {
+  if steer != :straight { @facing = steer.sign }
+
+  // In the air she keeps any extra speed, and brakes gently, so that static can bend her path.
+  if not @is_on_ground and @velocity.x * steer.sign > running_speed { return }
+  acceleration = match steer {
+    _ if @is_on_ground => ground_acceleration
+    :straight => air_acceleration / 10.0
+    :left | :right => air_acceleration
+  }
+
+  most = acceleration * tick
+  @velocity.x += (steer.sign * running_speed - @velocity.x).clamp(-most, most)
+}
+
+// Returns false if she has nothing to jump from. A jump adds to a bounce that has just begun.
+pub fn Cat.jump(edit self) -> Bool {
+  if @ticks_to_jump == 0 { return false }
+  @launch(Vector(@velocity.x, -jump_speed.hypot(min(@velocity.y, 0.0))))
+  true
+}
+
+fn Cat.launch(edit self, velocity: Vector) {
+  @velocity = velocity
+  @is_on_ground = false
+  @ticks_to_jump = 0
+}
+
+// Moves her by gravity and `pull` for a tick. Returns true if she bounced off a ledge.
+pub fn Cat.fall(edit self, pull: Vector, foam: Size, room: Room) -> Bool {
+  @velocity += (pull + Vector(0.0, gravity)) * tick
+  from = @feet.y
+  @move_between_walls(bounciness_with(foam))
+
+  top = room.landing(@feet.x, from, @feet.y) else {
+    @is_on_ground = false
+    @ticks_to_jump = max(@ticks_to_jump - 1, 0)
+    return false
+  }
+
+  rebound = @velocity.y * bounciness_with(foam)
+  @feet.y = top
+  @is_on_ground = rebound < slowest_bounce
+  @velocity.y = if @is_on_ground { 0.0 } else { -rebound }
+  @ticks_to_jump = grace_ticks
+  not @is_on_ground
+}
+
+fn Cat.move_between_walls(edit self, bounciness: F64) {
+  wanted = @feet + @velocity * tick
+  @feet = Vector(kept_in_room(wanted, @radius).x, max(wanted.y, 2.0 * @radius))
+  if (wanted.x - @feet.x) * @velocity.x > 0.0 { @velocity.x *= -bounciness }
+  if wanted.y < @feet.y { @velocity.y = @velocity.y.abs() * bounciness }
+}
