@@ -8,6 +8,11 @@ const running_speed = 330.0
 const ground_acceleration = 2400.0
 const air_acceleration = 1100.0
 const jump_speed = 620.0
+const leap_speed = 660.0
+const leap_speed_per_grip = 80.0
+const swing_stiffness = 110.0
+const swing_damping = 9.0
+const reeling_speed = 360.0
 
 // A rebound that's slower than this is just a landing.
 const slowest_bounce = 130.0
@@ -59,6 +64,12 @@ pub fn Cat.jump(edit self) -> Bool {
   true
 }
 
+// Leaps from a balloon, the way that she's facing. She has to climb out of its pull, so she kicks
+// harder the more times over it holds her weight.
+pub fn Cat.leap(edit self, grip_to_weight: F64) {
+  @launch(Vector(@facing * 0.52, -0.85) * (leap_speed + leap_speed_per_grip * grip_to_weight))
+}
+
 fn Cat.launch(edit self, velocity: Vector) {
   @velocity = velocity
   @is_on_ground = false
@@ -90,4 +101,16 @@ fn Cat.move_between_walls(edit self, bounciness: F64) {
   @feet = Vector(kept_in_room(wanted, @radius).x, max(wanted.y, 2.0 * @radius))
   if (wanted.x - @feet.x) * @velocity.x > 0.0 { @velocity.x *= -bounciness }
   if wanted.y < @feet.y { @velocity.y = @velocity.y.abs() * bounciness }
+}
+
+// Swings her toward the place that's `length` below `pivot`. She never swings further out than
+// that, or than she already is, so a hard landing can't tear her off a balloon.
+pub fn Cat.swing_under(edit self, pivot: Vector, length: F64, steer: Steer) {
+  if steer != :straight { @facing = steer.sign }
+  offset = @center() - pivot
+  stretch = Vector(steer.sign * 0.4, 1.0).resized(length) - offset
+  @launch(@velocity + (stretch * swing_stiffness - @velocity * swing_damping) * tick)
+
+  swung = (offset + @velocity * tick).at_most(max(offset.length() - reeling_speed * tick, length))
+  @feet = kept_in_room(pivot + swung, @radius) + Vector(0.0, @radius)
 }

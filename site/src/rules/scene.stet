@@ -1,0 +1,118 @@
+// Everything in a room that moves, and the static between those things.
+import ./attraction { Attraction, Charge, full_charge, weight_with }
+import ./balloon { Balloon, balloon_radius }
+import ./cat { Cat, Steer, gravity, radius_with }
+import ./foam { Foam, Fur }
+import ./room { Room }
+import ./vector { Vector, gap_between }
+
+// She gains this much charge for each unit of rug that she crosses.
+const charge_per_step = 12.0
+
+// She loses this much charge in each tick, and more to a balloon that she's hanging from.
+const leak_to_air = 2
+const leak_to_balloon = 8
+
+// Her paws reach this far beyond her fur.
+const paw_reach = 8.0
+
+pub type Scene {
+  pub readonly room: Room,
+  pub readonly cat: Cat,
+  pub readonly charge: Charge,
+  pub readonly foam: Foam,
+  pub readonly balloons: List<Balloon>,
+}
+  // No piece of foam is ever lost or made.
+  claim @foam.pieces.size == @room.spills.sum(spill => spill.pieces)
+
+pub fn Scene.new(room: Room) -> Scene {
+  balloons = room.moorings.map(mooring => Balloon(mooring))
+  Scene { room, cat: Cat { feet: room.start }, charge: 0, foam: Foam(room.spills), balloons }
+}
+
+pub fn Scene.weight(self) -> Int { weight_with(@foam.worn()) }
+
+// The pull of the nearest balloon in grams, which is the figure that the page displays.
+pub fn Scene.grip(self) -> Int {
+  nearest = @nearest_balloon() else return 0
+  @attraction_to(@balloons[nearest]).whole_grams()
+}
+
+// The grip that she would have if she touched a balloon now.
+pub fn Scene.grip_on_touch(self) -> Int { Attraction(@charge, 0, @foam.worn()).whole_grams() }
+
+pub fn Scene.attraction_to(self, balloon: Balloon) -> Attraction {
+  Attraction(@charge, @gap_to(balloon), @foam.worn())
+}
+
+fn Scene.gap_to(self, balloon: Balloon) -> Size {
+  gap_between(@cat.center(), balloon.center, @cat.radius + paw_reach + balloon_radius)
+}
+
+pub fn Scene.nearest_balloon(self) -> Size? {
+  claim (result is none) == @balloons.is_empty()
+
+  gaps = @balloons.map(balloon => @gap_to(balloon))
+  gaps.find(try gaps.min())
+}
+
+pub fn Scene.is_on_rug(self) -> Bool { @cat.is_on_ground and @room.has_rug_at(@cat.feet) }
+pub fn Scene.is_at_radiator(self) -> Bool { @room.has_radiator_at(@cat.center(), @cat.radius) }
+
+pub fn Scene.jump(edit self) -> Bool { @cat.jump() }
+
+// A tick of running or flying. Returns true if she bounced.
+pub fn Scene.roam(edit self, steer: Steer) -> Bool {
+  pull = if @cat.is_on_ground { Vector {} } else { @pull_of_balloons() }
+  from = @cat.feet.x
+  @cat.steer(steer)
+  has_bounced = @cat.fall(pull, @foam.worn(), @room)
+
+  rubbed = if @is_on_rug() { (@cat.feet.x - from).abs() * charge_per_step } else { 0.0 }
+  @charge = (@charge + rubbed.to_int_clamped(0, full_charge) - leak_to_air).clamp(0, full_charge)
+  has_bounced
+}
+
+fn Scene.pull_of_balloons(self) -> Vector {
+  var force = Vector {}
+  for balloon in @balloons {
+    force += (balloon.center - @cat.center()).resized(@attraction_to(balloon).grams())
+  }
+
+  force * (gravity / F64(@weight()))
+}
+
+// A tick of hanging from a balloon.
+pub fn Scene.hang(edit self, held: Size, steer: Steer) {
+  @cat.swing_under(@balloons[held].center, balloon_radius + @cat.radius, steer)
+  @charge = max(@charge - leak_to_balloon, 0)
+}
+
+pub fn Scene.bump(edit self, held: Size) { @balloons[held].velocity += @cat.velocity * 0.2 }
+
+pub fn Scene.push_off(edit self, held: Size) {
+  @cat.leap(F64(@grip()) / F64(@weight()))
+  @balloons[held].velocity -= @cat.velocity * 0.3
+}
+
+pub fn Scene.float_balloons(edit self, seconds: F64, held: Size?, steer: Steer) {
+  for index in 0..@balloons.size {
+    tug = if held == index { Vector(steer.sign * 18.0, 18.0) } else { Vector {} }
+    @balloons[index].float(seconds, tug)
+  }
+}
+
+pub fn Scene.stir_foam(edit self) {
+  @foam.step(Fur { center: @cat.center(), radius: @cat.radius, charge: @charge }, @room)
+  @cat.radius = radius_with(@foam.worn())
+}
+
+// Drops her charge and her foam together.
+pub fn Scene.discharge(edit self) {
+  claim @charge == 0 and @foam.worn() == 0
+
+  @charge = 0
+  @foam.shed(@cat.center())
+  @cat.radius = radius_with(0)
+}

@@ -1,0 +1,65 @@
+import ./room { Mooring, floor_y, sample_room }
+
+fn scene_with(balloons: [Vector], charge: Charge) -> Scene {
+  moorings = balloons.map(home => Mooring { home })
+  Scene { ..Scene(Room { ..sample_room(), moorings }), charge }
+}
+
+fn Scene.run(edit self, steer: Steer, ticks: Int) {
+  for _ in 0..ticks { _ = @roam(steer) }
+}
+
+test "running on a rug builds charge" {
+  var scene = scene_with([], 0)
+  scene.run(:right, 30)
+  before = scene.charge
+
+  // At full speed she covers 2.75 in a tick, which gains 33 and leaks 2.
+  scene.run(:right, 100)
+  expect scene.charge - before == 3100
+}
+
+test "standing on a rug, jumping over it and running on bare boards only leak" {
+  var scene = scene_with([], 1000)
+  scene.run(:straight, 50)
+  expect scene.charge == 900
+  expect scene.jump()
+  scene.run(:right, 50)
+  expect scene.charge == 800
+  scene.cat = Cat { feet: Vector(750.0, floor_y) }
+  scene.run(:right, 50)
+  expect scene.charge == 700
+}
+
+test "her grip is the pull of the nearest balloon" {
+  // Her middle is at 626, and her paws meet a balloon at 72, so these gaps are 210 and 70.
+  scene = scene_with([Vector(100.0, 344.0), Vector(100.0, 484.0)], 8000)
+  expect scene.nearest_balloon() == 1
+  expect (scene.grip(), scene.grip_on_touch()) == (2000, 8000)
+  expect scene_with([], 8000).grip() == 0
+}
+
+// How far to the right she has gone, half a second into a jump straight up. Any later, a full
+// charge would have swung her past the balloon and back.
+fn bend(balloon_x: F64, charge: Charge) -> F64 {
+  var scene = scene_with([Vector(balloon_x, 450.0)], charge)
+  scene.cat.feet.x = 300.0
+  expect scene.jump()
+  scene.run(:straight, 60)
+  scene.cat.feet.x - 300.0
+}
+
+test "charge bends a jump toward a balloon, and bends it less from further off" {
+  expect bend(480.0, 0) == 0.0
+  expect 10.0 < bend(480.0, 6000) < bend(480.0, full_charge)
+  expect 0.0 < bend(560.0, full_charge) < bend(480.0, full_charge)
+  expect bend(120.0, full_charge) < -10.0
+}
+
+test "wherever she meets a balloon, she swings round to hang beneath it" {
+  var scene = scene_with([Vector(400.0, 300.0)], full_charge)
+  scene.cat.feet = each(Vector(400.0, 260.0), Vector(330.0, 320.0), Vector(480.0, 400.0))
+  for _ in 0..240 { scene.hang(0, :straight) }
+  expect (scene.cat.center() - Vector(400.0, 364.0)).length() < 1.0
+  expect scene.charge == full_charge - 240 * 8
+}
