@@ -27,6 +27,7 @@ fn between(value: F64, low: F64, high: F64) -> F64 {
 pub data Ledge { left: F64, right: F64, top: F64 = floor_y }
 
 pub fn Ledge.spans(self, x: F64) -> Bool { @left <= x <= @right }
+pub fn Ledge.is_under(self, feet: Vector) -> Bool { @spans(feet.x) and @top == feet.y }
 pub fn Ledge.width(self) -> F64 { @right - @left }
 pub fn Ledge.middle(self) -> F64 { (@left + @right) / 2.0 }
 
@@ -77,9 +78,7 @@ pub fn Room.landing(self, x: F64, from: F64, to: F64) -> F64? {
 
 fn Ledge.is_crossed(self, x: F64, from: F64, to: F64) -> Bool { @spans(x) and from <= @top <= to }
 
-pub fn Room.has_rug_at(self, feet: Vector) -> Bool {
-  @rugs.any(rug => rug.spans(feet.x) and rug.top == feet.y)
-}
+pub fn Room.has_rug_at(self, feet: Vector) -> Bool { @rugs.any(rug => rug.is_under(feet)) }
 
 pub fn Room.has_radiator_at(self, center: Vector, radius: F64) -> Bool {
   @radiators.any(radiator => radiator.touches(center, radius))

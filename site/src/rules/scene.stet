@@ -60,6 +60,8 @@ pub fn Scene.nearest_balloon(self) -> Size? {
 pub fn Scene.is_on_rug(self) -> Bool { @cat.is_on_ground and @room.has_rug_at(@cat.feet) }
 pub fn Scene.is_at_radiator(self) -> Bool { @room.has_radiator_at(@cat.center(), @cat.radius) }
 
+pub fn Scene.is_on_wardrobe(self) -> Bool { @room.wardrobe.is_under(@cat.feet) }
+
 pub fn Scene.jump(edit self) -> Bool { @cat.jump() }
 
 // A tick of running or flying. Returns true if she bounced.
@@ -83,13 +85,13 @@ fn Scene.pull_of_balloons(self) -> Vector {
   force * (gravity / F64(@weight()))
 }
 
-// A tick of hanging from a balloon.
+// A tick of hanging from a balloon, which takes up some of whatever speed she loses.
 pub fn Scene.hang(edit self, held: Size, steer: Steer) {
+  velocity = @cat.velocity
   @cat.swing_under(@balloons[held].center, balloon_radius + @cat.radius, steer)
+  @balloons[held].velocity += (velocity - @cat.velocity) * 0.2
   @charge = max(@charge - leak_to_balloon, 0)
 }
-
-pub fn Scene.bump(edit self, held: Size) { @balloons[held].velocity += @cat.velocity * 0.2 }
 
 pub fn Scene.push_off(edit self, held: Size) {
   @cat.leap(F64(@grip()) / F64(@weight()))
@@ -115,4 +117,10 @@ pub fn Scene.discharge(edit self) {
   @charge = 0
   @foam.shed(@cat.center())
   @cat.radius = radius_with(0)
+}
+
+// On the wardrobe she stops dead and her fur lies flat, so that nothing can take her off it.
+pub fn Scene.relax(edit self) {
+  @charge = 0
+  @cat.velocity = Vector {}
 }

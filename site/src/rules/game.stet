@@ -1,0 +1,127 @@
+// One visit to a room: the player's controls, the cat's hold, and the finish.
+import ./cat { Steer }
+import ./room { Room, tick, ticks_per_second }
+import ./scene { Scene }
+
+// A press of jump that comes a little early still counts, for this many ticks.
+const jump_memory = 12
+
+// If a leap hasn't broken her grip after this many ticks, she swings back under the balloon.
+const longest_push = ticks_per_second * 3 / 4
+
+pub data Controls { steer: Steer = :straight, is_jump_held: Bool = false }
+
+// Even a leap doesn't let go. It carries her away until the distance has broken her grip.
+pub type Hold = free | hanging(balloon: Size) | pushing_off(balloon: Size, since: Int)
+
+pub fn Hold.balloon(self) -> Size? {
+  match self {
+    :free => none
+    :hanging(balloon) | :pushing_off(balloon, _) => balloon
+  }
+}
+
+pub type Event = jumped | bounced | caught | slipped | gathered_foam | zapped | arrived
+
+// How long she took to reach the wardrobe, and how many pieces she was wearing.
+pub data Finish { ticks: Size, foam: Size }
+
+pub type Game {
+  pub readonly scene: Scene,
+  pub readonly hold: Hold = :free,
+  pub readonly ticks: Size = 0,
+  pub readonly finish: Finish? = none,
+  jump_wanted_until: Int = 0,
+}
+  // She has a hold exactly when her grip is at least her weight.
+  claim (@hold is :free) == (@scene.grip() < @scene.weight())
+  // A cat who is touching a radiator has neither charge nor foam.
+  claim if @scene.is_at_radiator() { @scene.charge == 0 and @scene.foam.worn() == 0 }
+
+pub fn Game.new(room: Room) -> Game { Game { scene: Scene(room) } }
+
+pub fn Game.press_jump(edit self) { @jump_wanted_until = @ticks + jump_memory }
+
+// Plays one tick, and returns what happened in it.
+pub fn Game.step(edit self, controls: Controls) -> List<Event> {
+  claim @scene.foam.pieces.size == old @scene.foam.pieces.size
+
+  var events = List<Event>()
+  is_playing = @finish is none
+  steer = if is_playing { controls.steer } else { toward_cushion(@scene) }
+
+  // Holding the key keeps her bouncing, but it takes a fresh press to leave a balloon.
+  wants_jump = @ticks < @jump_wanted_until or (controls.is_jump_held and @hold is :free)
+  if is_playing and wants_jump and jump(edit @scene, edit @hold, @ticks) {
+    @jump_wanted_until = 0
+    events.push(:jumped)
+  }
+
+  @ticks += 1
+  @scene.float_balloons(F64(@ticks) * tick, @hold.balloon(), steer)
+  if @hold is :hanging(balloon) {
+    @scene.hang(balloon, steer)
+  } else if @scene.roam(steer) {
+    events.push(:bounced)
+  }
+
+  trade_foam(edit @scene, edit events)
+  if is_playing and @scene.is_on_wardrobe() {
+    @finish = Finish { ticks: @ticks, foam: @scene.foam.worn() }
+    @scene.relax()
+    events.push(:arrived)
+  }
+
+  @hold = next_hold(@hold, @scene, @ticks, edit events)
+  events
+}
+
+fn jump(edit scene: Scene, edit hold: Hold, now: Int) -> Bool {
+  :hanging(balloon) = hold else return scene.jump()
+  scene.push_off(balloon)
+  hold = :pushing_off(balloon, now)
+  true
+}
+
+fn trade_foam(edit scene: Scene, edit events: List<Event>) {
+  worn = scene.foam.worn()
+  scene.stir_foam()
+  if scene.foam.worn() > worn { events.push(:gathered_foam) }
+  if scene.is_at_radiator() and (scene.charge > 0 or scene.foam.worn() > 0) {
+    scene.discharge()
+    events.push(:zapped)
+  }
+}
+
+fn next_hold(hold: Hold, scene: Scene, now: Int, edit events: List<Event>) -> Hold {
+  claim (result is :free) == (scene.grip() < scene.weight())
+
+  nearest = scene.nearest_balloon() else return :free
+  if scene.grip() < scene.weight() {
+    if hold is :hanging(_) { events.push(:slipped) }
+    return :free
+  }
+
+  if hold is :pushing_off(balloon, since) and balloon == nearest and now - since < longest_push {
+    return hold
+  }
+
+  if hold.balloon() != nearest { events.push(:caught) }
+  :hanging(nearest)
+}
+
+// Once she's up, she strolls to the middle of the wardrobe by herself.
+fn toward_cushion(scene: Scene) -> Steer {
+  ahead = scene.room.wardrobe.middle() - scene.cat.feet.x - scene.cat.velocity.x * 0.1
+  if ahead > 8.0 { :right } else if ahead < -8.0 { :left } else { :straight }
+}
+
+// A cat never hangs from nothing: she needs a balloon, and at least a third of a full charge.
+pub proof fn no_hold_without_static(game: Game) {
+  claim if game.hold is not :free { game.scene.charge >= 4000 and game.scene.balloons.size > 0 }
+}
+
+// Foam really does smother her: with 38 pieces on, no charge is enough.
+pub proof fn no_hold_when_smothered(game: Game) {
+  claim if game.scene.foam.worn() >= 38 { game.hold is :free }
+}
