@@ -1,9 +1,9 @@
 // The packing foam, and how it flies to a charged cat.
 import math { pi }
-import ./attraction { Attraction, Charge }
+import ./attraction { Attraction, Charge, Pieces, gap_between, most_pieces }
 import ./heaps { Heaps, cell_middle, cell_size, place_in_heap }
 import ./room { Room, Spill, is_in_room, kept_in_room, tick }
-import ./vector { Vector, gap_between }
+import ./vector { Vector }
 
 const piece_radius = cell_size / 2.0
 const piece_gravity = 900.0
@@ -39,9 +39,11 @@ pub data Fur { center: Vector, radius: F64, charge: Charge }
 pub type Foam { pub readonly pieces: List<Piece> }
   // Every piece is somewhere in the room, either loose or on the cat.
   claim every piece in @pieces { is_accounted_for(piece) }
+  claim @pieces.size <= most_pieces
 
 pub fn Foam.new(spills: [Spill]) -> Foam {
-  claim result.pieces.size == spills.sum(spill => spill.pieces)
+  require spills.sum(spill => spill.pieces) <= most_pieces
+  claim result.pieces.size == spills.sum(spill => spill.pieces) and result.worn() == 0
 
   var pieces = List<Piece>()
   for spill in spills {
@@ -53,7 +55,7 @@ pub fn Foam.new(spills: [Spill]) -> Foam {
   Foam { pieces }
 }
 
-pub fn Foam.worn(self) -> Size { @pieces.count(piece => piece.is_worn()) }
+pub fn Foam.worn(self) -> Pieces { @pieces.count(piece => piece.is_worn()) }
 
 pub fn Foam.loose(self) -> Size {
   claim result + @worn() == @pieces.size

@@ -1,10 +1,10 @@
 // Everything in a room that moves, and the static between those things.
-import ./attraction { Attraction, Charge, full_charge, weight_with }
+import ./attraction { Attraction, Charge, Gap, full_charge, gap_between, weight_with }
 import ./balloon { Balloon, balloon_radius }
 import ./cat { Cat, Steer, gravity, radius_with }
 import ./foam { Foam, Fur }
 import ./room { Room }
-import ./vector { Vector, gap_between }
+import ./vector { Vector }
 
 // She gains this much charge for each unit of rug that she crosses.
 const charge_per_step = 12.0
@@ -46,7 +46,7 @@ pub fn Scene.attraction_to(self, balloon: Balloon) -> Attraction {
   Attraction(@charge, @gap_to(balloon), @foam.worn())
 }
 
-fn Scene.gap_to(self, balloon: Balloon) -> Size {
+fn Scene.gap_to(self, balloon: Balloon) -> Gap {
   gap_between(@cat.center(), balloon.center, @cat.radius + paw_reach + balloon_radius)
 }
 

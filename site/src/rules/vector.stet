@@ -15,8 +15,3 @@ pub fn Vector.resized(self, length: F64) -> Vector {
 pub fn Vector.at_most(self, length: F64) -> Vector {
   if @length() > length { @resized(length) } else { self }
 }
-
-// The distance between the edges of two round things, whose radii add up to `reach`.
-pub fn gap_between(a: Vector, b: Vector, reach: F64) -> Size {
-  ((a - b).length() - reach).to_int_clamped().to_size_clamped()
-}
