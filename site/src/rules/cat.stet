@@ -8,8 +8,8 @@ const running_speed = 330.0
 const ground_acceleration = 2400.0
 const air_acceleration = 1100.0
 const jump_speed = 620.0
-const leap_speed = 660.0
-const leap_speed_per_grip = 80.0
+const leap_speed = 690.0
+const leap_speed_per_grip = 95.0
 const swing_stiffness = 110.0
 const swing_damping = 9.0
 const reeling_speed = 360.0
@@ -67,7 +67,7 @@ pub fn Cat.jump(edit self) -> Bool {
 // Leaps from a balloon, the way that she's facing. She has to climb out of its pull, so she kicks
 // harder the more times over it holds her weight.
 pub fn Cat.leap(edit self, grip_to_weight: F64) {
-  @launch(Vector(@facing * 0.52, -0.85) * (leap_speed + leap_speed_per_grip * grip_to_weight))
+  @launch(Vector(@facing * 0.48, -0.88) * (leap_speed + leap_speed_per_grip * grip_to_weight))
 }
 
 fn Cat.launch(edit self, velocity: Vector) {

@@ -1,0 +1,124 @@
+import ./cat { Steer }
+import ./game { Controls, Game }
+import ./room { ticks_per_second }
+
+// The things that a player does, using nothing but the controls.
+type Move =
+  | walk(x: F64)
+  | rub(from: F64, to: F64)
+  | jump(Steer)
+  | bounce_up(top: F64)
+  | await_balloon(index: Size, near: Vector)
+  | pause(ticks: Int)
+
+fn Game.steer_until(edit self, controls: Controls, is_done: fn(Game) -> Bool) {
+  for _ in 0..20 * ticks_per_second {
+    _ = @step(controls)
+    if is_done(self) { return }
+  }
+}
+
+fn Game.play(edit self, move: Move) {
+  match move {
+    :walk(x) => {
+      steer: Steer = if x > @scene.cat.feet.x { :right } else { :left }
+      @steer_until(Controls { steer }, game => (x - game.scene.cat.feet.x) * steer.sign < 22.0)
+      @steer_until(Controls {}, game => game.scene.cat.velocity.x == 0.0)
+    }
+    :rub(from, to) => for _ in 0..8 {
+      if @scene.charge > 11_000 { return }
+      @play(:walk(from))
+      @play(:walk(to))
+    }
+    :jump(steer) => {
+      if @hold is :hanging(_) { _ = @step(Controls { steer }) }
+      @press_jump()
+      @steer_until(
+        Controls { steer },
+        game => game.hold is :hanging(_) or game.scene.cat.ticks_to_jump > 0,
+      )
+    }
+    :bounce_up(top) => {
+      @steer_until(Controls { is_jump_held: true }, game => game.scene.cat.feet.y < top)
+      @steer_until(Controls {}, game => game.scene.cat.is_on_ground)
+    }
+    :await_balloon(index, near) =>
+      @steer_until(Controls {}, game => (game.scene.balloons[index].center - near).length() < 40.0)
+    :pause(ticks) => for _ in 0..ticks { _ = @step(Controls {}) }
+  }
+}
+
+const study_climb: List<Move> = [
+  :rub(380.0, 80.0), :walk(200.0), :jump(:straight), :jump(:right), :jump(:right),
+  :rub(580.0, 710.0), :jump(:right),
+]
+
+const study_cleanup: List<Move> = [
+  :pause(720), :walk(1050.0), :pause(480), :walk(900.0), :pause(240),
+]
+
+fn route(level: Level) -> List<Move> {
+  match level {
+    :bedroom => [:rub(220.0, 480.0), :walk(680.0), :jump(:straight), :jump(:right), :jump(:right)]
+    :landing => [
+      :rub(1050.0, 690.0), :walk(1240.0),
+      :rub(690.0, 900.0), :walk(790.0), :jump(:straight), :jump(:left), :jump(:left), :jump(:left),
+    ]
+    :nursery => [
+      :rub(600.0, 330.0), :walk(230.0), :await_balloon(1, Vector(650.0, 240.0)), :jump(:straight),
+      :await_balloon(1, Vector(400.0, 250.0)), :jump(:right),
+      :await_balloon(1, Vector(930.0, 240.0)), :jump(:right),
+    ]
+    :laundry => [
+      :rub(900.0, 800.0), :await_balloon(0, Vector(690.0, 430.0)), :jump(:left),
+      :await_balloon(0, Vector(690.0, 160.0)), :jump(:left), :jump(:left),
+    ]
+    :study => study_climb + study_cleanup + study_climb + [Move.jump(:right)]
+    :attic => [
+      :rub(880.0, 580.0), :walk(260.0), :pause(120), :bounce_up(440.0), :walk(40.0), :pause(120),
+      :rub(280.0, 440.0), :jump(:straight), :jump(:right), :jump(:right), :jump(:right),
+    ]
+  }
+}
+
+// A person takes a moment on each balloon, so the routes have to work with some hesitation.
+fn played(level: Level, moves: [Move], hesitation: Int = 60) -> Game {
+  var game = Game(level.room())
+  for move in moves {
+    game.play(move)
+    if move is :jump(_) and game.hold is :hanging(_) { game.play(:pause(hesitation)) }
+  }
+
+  game
+}
+
+test "every room can be won, by a quick player or a slow one" {
+  level = Level.all[each(0..Level.all.size)]
+  expect played(level, route(level), hesitation: each(20, 60, 120)).finish is not none
+}
+
+test "every room's foam lies still until it's disturbed" {
+  level = Level.all[each(0..Level.all.size)]
+  expect played(level, [:pause(10)]).scene.foam == Game(level.room()).scene.foam
+}
+
+test "a cat who sweeps the landing's rug can't hold on until she has been to the radiator" {
+  game = played(:landing, [:rub(1050.0, 690.0), :walk(790.0), :jump(:straight)], hesitation: 0)
+  expect game.scene.foam.worn() == 47 and game.hold == :free
+}
+
+test "a slow first climb of the study ends smothered, and clears the way for the second" {
+  first = played(:study, study_climb, hesitation: 120)
+  expect first.scene.foam.worn() > 50 and first.hold == :free
+  second = played(:study, study_climb + study_cleanup + study_climb, hesitation: 120)
+  expect second.scene.foam.worn() == 0 and second.hold == :hanging(2)
+}
+
+test "foam that's left in the attic's loft can be fetched down, so she's never stranded" {
+  var game = played(:attic, route(:attic)[..6])
+  for move in [Move.walk(520.0), :pause(240), :rub(880.0, 580.0), :walk(140.0), :bounce_up(440.0)] {
+    game.play(move)
+  }
+
+  expect game.scene.cat.feet.y == 440.0 and game.scene.foam.worn() > 30
+}
