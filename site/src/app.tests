@@ -16,3 +16,12 @@ test "the wardrobe, the box, the rug and the radiator are drawn where the rules 
   expect color_in(tab, "#backdrop", 400, 652) == "#b03a4e"
   expect color_in(tab, "#backdrop", 38, 610) == "#93a3b1"
 }
+
+test "the cat, the balloons and the foam are drawn where the rules have them" {
+  tab = open_tab("/")
+  expect color_in(tab, "#actors", 282, 628) == "#f6a44f"
+  expect color_in(tab, "#actors", 680, 340) == "#f85973"
+  expect color_in(tab, "#actors", 890, 260) == "#f8d359"
+  expect color_in(tab, "#actors", 805, 615) != "clear"
+  expect color_in(tab, "#actors", 805, 595) == "clear"
+}

@@ -1,22 +1,38 @@
-// The room on the screen.
+// The room on the screen. The backdrop is painted once, and what moves is on a canvas over it.
 import browser
+import ./art/frame { draw_frame }
 import ./art/furniture { draw_backdrop }
 import ./art/pen { fresh_pen }
-import ./rules/house { Level }
+import ./play
 
-fn paint_backdrop(canvas: HTMLCanvasElement, level: Level) {
-  if fresh_pen(canvas) is some(pen) { draw_backdrop(pen, level) }
+fn paint_backdrop(canvas: HTMLCanvasElement) {
+  if fresh_pen(canvas) is some(pen) { draw_backdrop(pen, play.level) }
 }
 
-pub view Stage(level: Level) {
+fn animate(canvas: HTMLCanvasElement) {
+  loop {
+    if fresh_pen(canvas) is some(pen) { draw_frame(pen, play.game) }
+    _ = await Window.next_frame()
+  }
+}
+
+pub view Stage() {
   <div class="stage">
     <canvas
       id="backdrop"
-      key={level}
+      key={play.level}
       width="1920"
       height="1080"
       aria-hidden="true"
-      on.mount={paint_backdrop(element, level)}
+      on.mount={paint_backdrop(element)}
+    ></canvas>
+    <canvas
+      id="actors"
+      width="1920"
+      height="1080"
+      role="img"
+      aria-label="{play.level.title}, with a cat, balloons, foam and a tall wardrobe"
+      on.mount={await animate(element)}
     ></canvas>
   </div>
 }

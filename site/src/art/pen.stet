@@ -25,6 +25,9 @@ pub fn Pen.at(self, origin: Vector, draw: fn()) {
   @context.restore()
 }
 
+pub fn Pen.rotate(self, angle: F64) { @context.rotate(angle) }
+pub fn Pen.scale(self, x: F64, y: F64) { @context.scale(x, y) }
+
 pub fn Pen.box(self, x: F64, y: F64, width: F64, height: F64, color: Str, corner: F64 = 0.0) {
   @context.fill_style = color
   @context.begin_path()
@@ -40,6 +43,13 @@ pub fn Pen.oval(self, x: F64, y: F64, radius_x: F64, radius_y: F64, color: Str) 
 }
 
 pub fn Pen.dot(self, x: F64, y: F64, radius: F64, color: Str) { @oval(x, y, radius, radius, color) }
+
+pub fn Pen.polygon(self, points: [Vector], color: Str) {
+  @context.fill_style = color
+  @context.begin_path()
+  for point in points { @context.line_to(point.x, point.y) }
+  @context.fill()
+}
 
 // `path` is written as it is in SVG.
 pub fn Pen.shape(self, path: Str, color: Str) {

@@ -40,6 +40,13 @@ pub type Game {
 
 pub fn Game.new(room: Room) -> Game { Game { scene: Scene(room) } }
 
+pub fn Game.seconds(self) -> F64 { F64(@ticks) * tick }
+
+// Whether she's hanging by a grip that's within a quarter of her weight.
+pub fn Game.is_slipping(self) -> Bool {
+  @hold is :hanging(_) and @scene.grip_on_touch() * 4 < @scene.weight() * 5
+}
+
 pub fn Game.press_jump(edit self) { @jump_wanted_until = @ticks + jump_memory }
 
 // Plays one tick, and returns what happened in it.

@@ -42,6 +42,8 @@ pub fn Scene.grip(self) -> Int {
 // The grip that she would have if she touched a balloon now.
 pub fn Scene.grip_on_touch(self) -> Int { Attraction(@charge, 0, @foam.worn()).whole_grams() }
 
+pub fn Scene.could_hold(self) -> Bool { @grip_on_touch() >= @weight() }
+
 pub fn Scene.attraction_to(self, balloon: Balloon) -> Attraction {
   Attraction(@charge, @gap_to(balloon), @foam.worn())
 }

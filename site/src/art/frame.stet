@@ -1,0 +1,23 @@
+// One frame of everything that moves, from the back to the front.
+import ../rules/game { Game }
+import ../rules/room { floor_y }
+import ../rules/scene { Scene }
+import ./balloons { draw_balloons }
+import ./cat_figure { draw_cat }
+import ./foam_pieces { draw_loose_foam }
+import ./pen { Pen }
+
+pub fn draw_frame(pen: Pen, game: Game) {
+  draw_shadow(pen, game.scene)
+  draw_balloons(pen, game)
+  draw_loose_foam(pen, game.scene.foam)
+  draw_cat(pen, game)
+}
+
+// Her shadow shows what she would land on.
+fn draw_shadow(pen: Pen, scene: Scene) {
+  feet = scene.cat.feet
+  ground = scene.room.landing(feet.x, feet.y, floor_y) else floor_y
+  nearness = 1.0 / (1.0 + (ground - feet.y) / 300.0)
+  pen.oval(feet.x, ground + 2.0, scene.cat.radius * 1.2 * nearness, 4, "rgb(20 10 30 / 0.3)")
+}
