@@ -1,6 +1,48 @@
-// The game that's being played.
+// The game that's being played, and the buttons that are steering it.
+import ./input { Button, Input }
 import ./rules/game { Game }
 import ./rules/house { Level }
+import ./rules/room { tick }
+
+// A hidden tab gets no frames, so a longer gap than this many seconds counts as this.
+const longest_frame = 0.1
 
 pub var level = Level.bedroom
 pub var game = Game(Level.bedroom.room())
+pub var held = Input()
+pub var is_paused = false
+
+// Time that has passed on the screen, but doesn't yet add up to a tick.
+var spare_seconds = 0.0
+
+pub fn advance(seconds: F64) {
+  if @is_paused { return }
+  @spare_seconds += min(seconds, longest_frame)
+  while @spare_seconds >= tick {
+    @spare_seconds -= tick
+    _ = @game.step(@held.controls())
+  }
+}
+
+pub fn press(source: Str, button: Button) {
+  if button == :jump and not @held.is_down(source) { @game.press_jump() }
+  @held.press(source, button)
+  resume()
+}
+
+pub fn release(source: Str) { @held.release(source) }
+
+pub fn pause() {
+  @is_paused = true
+  @held = Input()
+}
+
+pub fn resume() { @is_paused = false }
+
+// A key that's let go in another window is never reported, so this lets go of them all.
+task pause_when_away {
+  loop {
+    await Window.wait_for(["blur"])
+    if @game.is_under_way() { pause() } else { @held = Input() }
+  }
+}

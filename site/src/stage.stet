@@ -10,9 +10,12 @@ fn paint_backdrop(canvas: HTMLCanvasElement) {
 }
 
 fn animate(canvas: HTMLCanvasElement) {
+  var last_frame: F64? = none
   loop {
     if fresh_pen(canvas) is some(pen) { draw_frame(pen, play.game) }
-    _ = await Window.next_frame()
+    now = await Window.next_frame()
+    play.advance((now - (last_frame else now)) / 1000.0)
+    last_frame = now
   }
 }
 

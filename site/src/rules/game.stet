@@ -30,6 +30,8 @@ pub type Game {
   pub readonly scene: Scene,
   pub readonly hold: Hold = :free,
   pub readonly ticks: Size = 0,
+  // This counts only the ticks from the player's first move to the finish.
+  pub readonly clock: Size = 0,
   pub readonly finish: Finish? = none,
   jump_wanted_until: Int = 0,
 }
@@ -41,6 +43,8 @@ pub type Game {
 pub fn Game.new(room: Room) -> Game { Game { scene: Scene(room) } }
 
 pub fn Game.seconds(self) -> F64 { F64(@ticks) * tick }
+
+pub fn Game.is_under_way(self) -> Bool { @clock > 0 and @finish is none }
 
 // Whether she's hanging by a grip that's within a quarter of her weight.
 pub fn Game.is_slipping(self) -> Bool {
@@ -64,6 +68,7 @@ pub fn Game.step(edit self, controls: Controls) -> List<Event> {
     events.push(:jumped)
   }
 
+  if is_playing and (@clock > 0 or wants_jump or steer != :straight) { @clock += 1 }
   @ticks += 1
   @scene.float_balloons(F64(@ticks) * tick, @hold.balloon(), steer)
   if @hold is :hanging(balloon) {
@@ -74,12 +79,12 @@ pub fn Game.step(edit self, controls: Controls) -> List<Event> {
 
   trade_foam(edit @scene, edit events)
   if is_playing and @scene.is_on_wardrobe() {
-    @finish = Finish { ticks: @ticks, foam: @scene.foam.worn() }
+    @finish = Finish { ticks: @clock, foam: @scene.foam.worn() }
     @scene.relax()
     events.push(:arrived)
   }
 
-  @hold = next_hold(@hold, @scene, @ticks, edit events)
+  @hold = next_hold(@hold, edit @scene, @ticks, edit events)
   events
 }
 
@@ -100,12 +105,16 @@ fn trade_foam(edit scene: Scene, edit events: List<Event>) {
   }
 }
 
-fn next_hold(hold: Hold, scene: Scene, now: Int, edit events: List<Event>) -> Hold {
+fn next_hold(hold: Hold, edit scene: Scene, now: Int, edit events: List<Event>) -> Hold {
   claim (result is :free) == (scene.grip() < scene.weight())
 
   nearest = scene.nearest_balloon() else return :free
   if scene.grip() < scene.weight() {
-    if hold is :hanging(_) { events.push(:slipped) }
+    if hold is :hanging(balloon) {
+      scene.slip_off(balloon)
+      events.push(:slipped)
+    }
+
     return :free
   }
 

@@ -42,6 +42,11 @@ test "she hangs until the very tick in which her grip falls below her weight" {
   expect game.wait((game.scene.charge - least_charge) / 8) == []
   expect game.hold == :hanging(0)
   expect game.wait(1) == [:slipped]
+
+  // She falls at once, and doesn't hover on a pull that nearly holds her.
+  height = game.scene.cat.feet.y
+  expect game.wait(24) == []
+  expect game.scene.cat.feet.y > height + 30.0
   expect not game.wait(240).has(:caught)
 }
 

@@ -16,6 +16,8 @@ const leak_to_balloon = 8
 // Her paws reach this far beyond her fur.
 const paw_reach = 8.0
 
+const slipping_speed = 160.0
+
 pub type Scene {
   pub readonly room: Room,
   pub readonly cat: Cat,
@@ -98,6 +100,13 @@ pub fn Scene.hang(edit self, held: Size, steer: Steer) {
 pub fn Scene.push_off(edit self, held: Size) {
   @cat.leap(F64(@grip()) / F64(@weight()))
   @balloons[held].velocity -= @cat.velocity * 0.3
+}
+
+// When her grip has only just failed, the pull all but balances her, and she would seem to hang on.
+// So the balloon springs up and she starts down.
+pub fn Scene.slip_off(edit self, held: Size) {
+  @cat.velocity.y = slipping_speed
+  @balloons[held].velocity.y -= slipping_speed / 2.0
 }
 
 pub fn Scene.float_balloons(edit self, seconds: F64, held: Size?, steer: Steer) {

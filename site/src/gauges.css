@@ -1,0 +1,73 @@
+.gauges {
+  display: grid;
+  grid-template-columns: minmax(7.5rem, 3fr) minmax(0, 9fr) minmax(12.5rem, 4fr) 8rem;
+  gap: 8px;
+  font-variant-numeric: tabular-nums;
+  white-space: nowrap;
+}
+
+.gauge {
+  display: grid;
+  align-content: center;
+  gap: 4px;
+  padding: 6px 12px 9px;
+  border-radius: var(--radius);
+  background: var(--panel);
+}
+
+p {
+  position: relative;
+  display: flex;
+  align-items: baseline;
+  gap: 0.4em;
+  margin: 0;
+  color: var(--muted-foreground);
+  font-size: 0.85rem;
+}
+
+b {
+  color: var(--color, var(--foreground));
+  font-size: 1.2em;
+}
+
+small {
+  margin-left: auto;
+  font-size: 1em;
+}
+
+/* Her weight is written over its mark on the bar. */
+p span {
+  position: absolute;
+  left: 33%;
+  --color: var(--ginger);
+}
+
+.bar {
+  position: relative;
+  height: 10px;
+  border-radius: 5px;
+  background: rgb(0 0 0 / 0.5);
+}
+
+i {
+  position: absolute;
+  inset: 0 auto 0 0;
+  border-radius: inherit;
+  background: var(--color);
+}
+
+.promise {
+  background: repeating-linear-gradient(-45deg, var(--color) 0 3px, transparent 3px 7px);
+  opacity: 0.5;
+}
+
+.mark {
+  inset-block: -4px;
+  width: 3px;
+  background: var(--ginger);
+}
+
+.charge, .grip { --color: var(--static); }
+.foam { --color: #f4f1e6; }
+.holding { --color: #93f0a8; }
+.slipping { --color: #ff8080; }

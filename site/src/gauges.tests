@@ -1,0 +1,80 @@
+import test_tabs { BrowserTab, css, wait }
+import ./player { color_in, figure, hold_key, number, open_game, reach_first_balloon }
+
+with test_tabs
+
+expect [0, 11, 12, 1499].map(ticks => clock_text(ticks)) == ["0.0 s", "0.0 s", "0.1 s", "12.4 s"]
+
+// How far along its bar something ends, from 0 to 1.
+fn share(tab: BrowserTab, gauge: Str, part: Str) -> F64 {
+  bar = tab.bounding_box(css("{gauge} .bar"))
+  box = tab.bounding_box(css("{gauge} {part}"))
+  (box.x + box.width - bar.x) / bar.width
+}
+
+test "she starts clean and uncharged, and the clock waits for her first move" {
+  tab = open_game()
+  wait(1s)
+  expect tab.texts(css(".gauges b")) == ["0%", "0 g", "4,000 g", "0 on her", "0.0 s"]
+  expect tab.texts(css(".gauges small")) == ["0 g on a balloon", "24 loose"]
+
+  // In half a second she runs 144, which gains 1,728 and leaks 120, out of 12,000.
+  hold_key(tab, "right", 500ms)
+  expect (figure(tab, "charge"), figure(tab, "time")) == ("13%", "0.5 s")
+}
+
+test "the figures and the bars agree with the law while she hangs" {
+  tab = open_game()
+  reach_first_balloon(tab)
+  (charge, worn, grip) = (number(tab, "charge"), number(tab, "worn"), number(tab, "grip"))
+  expect worn > 0 and number(tab, "weight") == 4000 + 5 * worn
+  expect number(tab, "on-touch") == grip
+
+  // The charge is shown to the nearest percent, and half of one is worth up to 60 grams.
+  expect (grip - charge * 120 * 20 / (20 + worn)).abs() <= 60
+  expect share(tab, ".grip", ".now").is_near(F64(grip) / 12_000.0, 0.01)
+  expect share(tab, ".grip", ".mark").is_near(0.34, 0.01)
+  expect share(tab, ".charge", "i").is_near(F64(charge) / 100.0, 0.01)
+  expect share(tab, ".foam", "i").is_near(F64(worn) / 24.0, 0.01)
+}
+
+fn keeps_the_rules(tab: BrowserTab) -> Bool {
+  is_holding = tab.count(css(".holding")) == 1
+  is_holding == (number(tab, "grip") >= number(tab, "weight"))
+    and number(tab, "worn") + number(tab, "loose") == 24
+}
+
+test "in every frame, she holds on just when the displayed grip bears her weight" {
+  set_time_limit(120s)
+  tab = open_game()
+  reach_first_balloon(tab)
+  always(
+    () => keeps_the_rules(tab),
+    () => {
+      while number(tab, "grip") >= number(tab, "weight") {
+        expect color_in(tab, "#actors", 680, 450) != "clear"
+        wait(250ms)
+      }
+
+      wait(1s)
+    },
+  )
+
+  // She has dropped onto the box.
+  expect color_in(tab, "#actors", 680, 530) != "clear"
+  expect share(tab, ".grip", ".promise").is_near(F64(number(tab, "on-touch")) / 12_000.0, 0.01)
+  expect number(tab, "grip") < number(tab, "on-touch") / 4
+}
+
+test "the radiator empties the charge and the foam together" {
+  tab = open_game()
+  hold_key(tab, "right", 900ms)
+  hold_key(tab, "left", 1200ms)
+  expect (figure(tab, "worn"), figure(tab, "loose"), figure(tab, "weight"))
+    == ("4 on her", "20 loose", "4,020 g")
+  always(
+    () => (number(tab, "charge") == 0) == (number(tab, "worn") == 0),
+    () => hold_key(tab, "left", 600ms),
+  )
+  expect (figure(tab, "charge"), figure(tab, "loose")) == ("0%", "24 loose")
+}

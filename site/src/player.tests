@@ -1,0 +1,40 @@
+// Helpers that play the page, and read it, as a person would.
+import test_tabs { BrowserTab, css, open_tab, wait }
+
+// The game runs in fixed ticks, so it plays the same with few frames, and is quicker to test.
+pub fn open_game() -> BrowserTab {
+  tab = open_tab("/")
+  tab.set_frame_rate(20)
+  tab
+}
+
+pub fn figure(tab: BrowserTab, id: Str) -> Text { tab.texts(css("#{id}")).join("|") }
+
+// The whole number that a figure starts with.
+pub fn number(tab: BrowserTab, id: Str) -> Int {
+  text = figure(tab, id).replace(",", "").replace("%", "")
+  text.cut(' ').0.to_int() else panic("#{id} has no number")
+}
+
+pub fn hold_key(tab: BrowserTab, key: Str, time: Duration) {
+  tab.key_down(key)
+  wait(time)
+  tab.key_up(key)
+}
+
+// The color of a canvas at a place in the room, as it's written in CSS.
+pub fn color_in(tab: BrowserTab, canvas: Str, x: F64, y: F64) -> Text {
+  scale = tab.bounding_box(css(canvas)).width / 1280.0
+  color = tab.color_at(css(canvas), x * scale, y * scale)
+  if color.a == 0 { "clear" } else { "#{color.r.hex(2)}{color.g.hex(2)}{color.b.hex(2)}" }
+}
+
+// From the start of the bedroom, charges up and jumps to the first balloon.
+pub fn reach_first_balloon(tab: BrowserTab) {
+  hold_key(tab, "right", 700ms)
+  hold_key(tab, "left", 1s)
+  hold_key(tab, "right", 1500ms)
+  wait(200ms)
+  tab.press("space")
+  wait(800ms)
+}
