@@ -19,3 +19,28 @@ main {
   margin-inline: auto;
   padding: 10px 12px;
 }
+
+.masthead {
+  display: flex;
+  align-items: center;
+  gap: 0 16px;
+  white-space: nowrap;
+}
+
+.masthead :is(h1, p) {
+  margin: 0;
+}
+
+h1 em {
+  color: var(--static);
+  text-shadow: 0 0 14px rgb(139 233 255 / 0.6);
+}
+
+#room {
+  color: var(--muted-foreground);
+}
+
+.toolbar {
+  display: flex;
+  margin-left: auto;
+}

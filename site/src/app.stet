@@ -1,14 +1,22 @@
 // The Static Cat: rub up a charge, cling to the balloons, and reach the top of the wardrobe.
+import widgets/shortcuts
+import widgets/tooltips
+import ./commands { Toolbar }
 import ./gauges { Gauges }
 import ./input { button_for }
 import ./play
 import ./stage { Stage }
 
+var listener = shortcuts.Listener()
+
 fn key_down(event: KeyEvent) {
   if event.ctrl or event.alt or event.meta { return }
-  button = button_for(event.code) else return
-  event.prevent_default()
-  play.press(event.code, button)
+  if button_for(event.code) is some(button) {
+    event.prevent_default()
+    play.press(event.code, button)
+  } else if not event.repeat and @listener.press(event, commands.shortcut_list()) is some(command) {
+    commands.run(command)
+  }
 }
 
 fn key_up(event: KeyEvent) {
@@ -19,8 +27,13 @@ fn key_up(event: KeyEvent) {
 
 view Page() {
   <main class="dark" on.keydown={key_down(event)} on.keyup={key_up(event)}>
-    <h1>"The Static Cat"</h1>
+    <header class="masthead">
+      <h1>"The " <em>"Static"</em> " Cat"</h1>
+      <p id="room">"{play.level.number()}. {play.level.title}"</p>
+      <Toolbar/>
+    </header>
     <Gauges/>
     <Stage/>
+    <tooltips.Tooltips/>
   </main>
 }

@@ -15,6 +15,13 @@ pub var is_paused = false
 // Time that has passed on the screen, but doesn't yet add up to a tick.
 var spare_seconds = 0.0
 
+pub fn enter(next: Level) {
+  @level = next
+  @game = Game(next.room())
+  @spare_seconds = 0.0
+  resume()
+}
+
 pub fn advance(seconds: F64) {
   if @is_paused { return }
   @spare_seconds += min(seconds, longest_frame)

@@ -38,3 +38,18 @@ pub fn reach_first_balloon(tab: BrowserTab) {
   tab.press("space")
   wait(800ms)
 }
+
+// Leaps to the right, and keeps steering that way.
+fn leap(tab: BrowserTab) {
+  tab.key_down("right")
+  tab.press("space")
+  wait(1s)
+  tab.key_up("right")
+}
+
+pub fn win_bedroom(tab: BrowserTab) {
+  reach_first_balloon(tab)
+  leap(tab)
+  leap(tab)
+  wait(1s)
+}

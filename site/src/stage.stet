@@ -3,6 +3,7 @@ import browser
 import ./art/frame { draw_frame }
 import ./art/furniture { draw_backdrop }
 import ./art/pen { fresh_pen }
+import ./cards { Cards }
 import ./play
 
 fn paint_backdrop(canvas: HTMLCanvasElement) {
@@ -37,5 +38,6 @@ pub view Stage() {
       aria-label="{play.level.title}, with a cat, balloons, foam and a tall wardrobe"
       on.mount={await animate(element)}
     ></canvas>
+    <Cards/>
   </div>
 }

@@ -1,0 +1,74 @@
+import test_tabs { css, wait }
+import ./player { color_in, figure, hold_key, number, open_game, reach_first_balloon, win_bedroom }
+
+with test_tabs
+
+test "winning the bedroom stops the clock, and Enter goes on to the landing" {
+  tab = open_game()
+  win_bedroom(tab)
+  time = figure(tab, "time")
+  expect figure(tab, "result")
+    == "On the wardrobe in {time}, wearing {number(tab, "worn")} pieces of foam."
+
+  // One jump too many mustn't press the card's button.
+  tab.press("space")
+  wait(1s)
+  expect figure(tab, "time") == time
+
+  tab.press("enter")
+  wait(100ms)
+  expect figure(tab, "room") == "2. The Landing"
+  expect (figure(tab, "time"), figure(tab, "loose")) == ("0.0 s", "47 loose")
+  expect color_in(tab, "#backdrop", 40, 225) == "#b57b4b"
+}
+
+test "a pause keeps her hanging, and she carries on from there" {
+  tab = open_game()
+  reach_first_balloon(tab)
+  tab.press("p")
+  grip = number(tab, "grip")
+  wait(2s)
+  expect number(tab, "grip") == grip
+  tab.click("Resume")
+  wait(100ms)
+  expect grip - 100 < number(tab, "grip") < grip
+}
+
+test "leaving the tab pauses the game, and lets go of the keys" {
+  tab = open_game()
+  tab.key_down("right")
+  wait(300ms)
+  tab.hide()
+  wait(1m)
+  tab.show()
+  charge = number(tab, "charge")
+  tab.click("Resume")
+  wait(500ms)
+  expect number(tab, "charge") <= charge + 2
+  expect number(tab, "worn") == 0
+}
+
+test "moving ends a pause" {
+  tab = open_game()
+  tab.click("Pause")
+  expect tab.is_visible("Resume")
+  hold_key(tab, "d", 500ms)
+  expect not tab.is_visible("Resume") and figure(tab, "charge") == "13%"
+}
+
+test "restarting puts the foam back, and Space then jumps instead of restarting again" {
+  tab = open_game()
+  reach_first_balloon(tab)
+  tab.click("Restart the room")
+  expect tab.texts(css(".gauges b")) == ["0%", "0 g", "4,000 g", "0 on her", "0.0 s"]
+  hold_key(tab, "space", 400ms)
+  expect figure(tab, "time") == "0.4 s"
+  expect color_in(tab, "#actors", 300, 500) != "clear"
+}
+
+test "the browser's own shortcuts are left alone" {
+  tab = open_game()
+  tab.key_down("ctrl")
+  hold_key(tab, "d", 300ms)
+  expect figure(tab, "time") == "0.0 s"
+}

@@ -1,0 +1,45 @@
+.notice {
+  position: absolute;
+  top: 55%;
+  left: 50%;
+  translate: -50% -50%;
+  display: grid;
+  gap: 10px;
+  width: min(26rem, 90%);
+  padding: 20px 24px;
+  border-radius: 16px;
+  background: rgb(24 20 17 / 0.92);
+  box-shadow: 0 10px 40px rgb(0 0 0 / 0.4);
+  text-align: center;
+  text-wrap: balance;
+}
+
+h2 {
+  color: var(--ginger);
+  font-size: 1.7rem;
+}
+
+h2, p {
+  margin: 0;
+}
+
+footer {
+  display: flex;
+  justify-content: center;
+  gap: 8px;
+  margin-top: 6px;
+}
+
+/* The card waits while she strolls to her cushion. */
+@media (prefers-reduced-motion: no-preference) {
+  .finish {
+    animation: rise 0.4s 0.4s backwards;
+  }
+}
+
+@keyframes rise {
+  from {
+    opacity: 0;
+    translate: -50% -40%;
+  }
+}

@@ -1,0 +1,39 @@
+// The cards that lie over the room when play has stopped.
+import ./gauges { clock_text }
+import ./play
+import ./rules/game { Finish }
+
+pub view Cards() {
+  if play.is_paused {
+    <section class="notice" aria-label="Paused">
+      <h2>"Paws"</h2>
+      <p>"Move or jump to carry on."</p>
+      <footer><button class="primary" on.click={play.resume()}>"Resume"</button></footer>
+    </section>
+  } else if play.game.finish is some(finish) {
+    <FinishCard finish={finish}/>
+  }
+}
+
+table verdict(foam: Size) -> Str {
+  0       => "Not a hair out of place"
+  1..=9   => "She meant to do that"
+  10..=19 => "Lightly packed"
+  else    => "Ready for shipping"
+}
+
+view FinishCard(finish: Finish) {
+  <section class="notice finish" role="alert">
+    <h2>{verdict(finish.foam)}</h2>
+    <p id="result">
+      "On the wardrobe in {clock_text(finish.ticks)}, wearing {finish.foam.with_noun("piece")} of foam."
+    </p>
+    if play.level.next() is none { <p>"That was the last wardrobe. The van can wait."</p> }
+    <footer>
+      <button on.click={play.enter(play.level)}>"Play again"</button>
+      if play.level.next() is some(next) {
+        <button class="primary" autofocus on.click={play.enter(next)}>"Next room"</button>
+      }
+    </footer>
+  </section>
+}

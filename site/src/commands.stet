@@ -1,0 +1,40 @@
+// What the toolbar's buttons and the shortcut keys do.
+import icons { Icon }
+import widgets/shortcuts
+import ./play
+
+pub table Command | label: Str         | keys: Str {
+  restart         | "Restart the room" | "r"
+  pause           | "Pause"            | "p"
+}
+
+pub fn shortcut_list() -> List<shortcuts.Command<Command>> {
+  Command.all.map(id => shortcuts.Command { id, label: id.label, keys: id.keys })
+}
+
+pub fn run(command: Command) {
+  match command {
+    :restart => play.enter(play.level)
+    :pause => if play.is_paused { play.resume() } else { play.pause() }
+  }
+}
+
+pub view Toolbar() {
+  <div class="toolbar">
+    <Tool command={:restart} icon={icons.rotate_ccw}/>
+    <Tool command={:pause} icon={icons.pause} aria-pressed={play.is_paused}/>
+  </div>
+}
+
+view Tool(command: Command, icon: icons.Drawing, ...button) {
+  <button
+    class="ghost icon"
+    aria-label={command.label}
+    data-tip={command.label}
+    data-tip-keys={command.keys.upper_ascii()}
+    on.click={run(command)}
+    ...
+  >
+    <Icon name={icon}/>
+  </button>
+}
