@@ -5,6 +5,7 @@ import ./commands { Toolbar }
 import ./gauges { Gauges }
 import ./input { button_for }
 import ./play
+import ./room_picker { RoomPicker }
 import ./stage { Stage }
 
 var listener = shortcuts.Listener()
@@ -34,6 +35,7 @@ view Page() {
     </header>
     <Gauges/>
     <Stage/>
+    if commands.panel == :rooms { <RoomPicker on.close={commands.close_panel()}/> }
     <tooltips.Tooltips/>
   </main>
 }

@@ -1,4 +1,5 @@
 // The cards that lie over the room when play has stopped.
+import ./commands
 import ./gauges { clock_text }
 import ./play
 import ./rules/game { Finish }
@@ -33,6 +34,8 @@ view FinishCard(finish: Finish) {
       <button on.click={play.enter(play.level)}>"Play again"</button>
       if play.level.next() is some(next) {
         <button class="primary" autofocus on.click={play.enter(next)}>"Next room"</button>
+      } else {
+        <button class="primary" autofocus on.click={commands.run(:rooms)}>"See the house"</button>
       }
     </footer>
   </section>

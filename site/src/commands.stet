@@ -6,7 +6,19 @@ import ./play
 pub table Command | label: Str         | keys: Str {
   restart         | "Restart the room" | "r"
   pause           | "Pause"            | "p"
+  rooms           | "Choose a room"    | "l"
 }
+
+pub type Panel = | rooms
+
+pub var panel: Panel? = none
+
+fn open(next: Panel) {
+  play.step_away()
+  @panel = next
+}
+
+pub fn close_panel() { @panel = none }
 
 pub fn shortcut_list() -> List<shortcuts.Command<Command>> {
   Command.all.map(id => shortcuts.Command { id, label: id.label, keys: id.keys })
@@ -16,11 +28,13 @@ pub fn run(command: Command) {
   match command {
     :restart => play.enter(play.level)
     :pause => if play.is_paused { play.resume() } else { play.pause() }
+    :rooms => open(:rooms)
   }
 }
 
 pub view Toolbar() {
   <div class="toolbar">
+    <Tool command={:rooms} icon={icons.house}/>
     <Tool command={:restart} icon={icons.rotate_ccw}/>
     <Tool command={:pause} icon={icons.pause} aria-pressed={play.is_paused}/>
   </div>

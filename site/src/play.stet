@@ -1,14 +1,15 @@
 // The game that's being played, and the buttons that are steering it.
 import ./input { Button, Input }
-import ./rules/game { Game }
+import ./rules/game { Event, Game }
 import ./rules/house { Level }
 import ./rules/room { tick }
+import ./saved
 
 // A hidden tab gets no frames, so a longer gap than this many seconds counts as this.
 const longest_frame = 0.1
 
-pub var level = Level.bedroom
-pub var game = Game(Level.bedroom.room())
+pub var level = saved.bests.first_unfinished() else Level.bedroom
+pub var game = Game(@level.room())
 pub var held = Input()
 pub var is_paused = false
 
@@ -27,8 +28,13 @@ pub fn advance(seconds: F64) {
   @spare_seconds += min(seconds, longest_frame)
   while @spare_seconds >= tick {
     @spare_seconds -= tick
-    _ = @game.step(@held.controls())
+    events = @game.step(@held.controls())
+    for event in events { respond_to(event) }
   }
+}
+
+fn respond_to(event: Event) {
+  if event == :arrived and @game.finish is some(finish) { saved.add_finish(@level, finish) }
 }
 
 pub fn press(source: Str, button: Button) {
@@ -46,10 +52,14 @@ pub fn pause() {
 
 pub fn resume() { @is_paused = false }
 
-// A key that's let go in another window is never reported, so this lets go of them all.
+// A key that's let go in another window or a dialog is never reported, so this lets go of them all.
+pub fn step_away() {
+  if @game.is_under_way() { pause() } else { @held = Input() }
+}
+
 task pause_when_away {
   loop {
     await Window.wait_for(["blur"])
-    if @game.is_under_way() { pause() } else { @held = Input() }
+    step_away()
   }
 }

@@ -53,3 +53,8 @@ pub fn win_bedroom(tab: BrowserTab) {
   leap(tab)
   wait(1s)
 }
+
+pub fn choose_room(tab: BrowserTab, name: Str) {
+  tab.click("Choose a room")
+  tab.click(css(".rooms strong", text: name))
+}

@@ -1,0 +1,50 @@
+import test_tabs { css, open_blank_tab, wait }
+import ./player { choose_room, figure, number, open_game, reach_first_balloon, win_bedroom }
+
+with test_tabs
+
+test "a win is still listed after a reload, which opens the next room" {
+  tab = open_game()
+  win_bedroom(tab)
+  record = "Fastest {figure(tab, "time")} · Roundest {number(tab, "worn")} pieces"
+  tab.reload()
+  expect figure(tab, "room") == "2. The Landing"
+  tab.click("Choose a room")
+  expect tab.texts(css(".best")) == [record]
+  expect tab.texts(css(".rooms small")).first() == record
+}
+
+test "any room can be chosen, even in the middle of a climb" {
+  tab = open_game()
+  reach_first_balloon(tab)
+  choose_room(tab, "6. The Attic")
+  expect (figure(tab, "room"), figure(tab, "loose")) == ("6. The Attic", "63 loose")
+  expect not tab.is_visible("Resume") and not tab.is_visible("Close")
+}
+
+test "looking at the rooms pauses a climb, and doesn't lose it" {
+  tab = open_game()
+  reach_first_balloon(tab)
+  tab.press("l")
+  grip = figure(tab, "grip")
+  wait(1s)
+  tab.click("Close")
+  expect figure(tab, "grip") == grip and tab.is_visible("Resume")
+}
+
+test "records that can't be read are as good as none" {
+  tab = open_blank_tab()
+  tab.store(:local, "records", `{"rooms": {"bedroom": {"fewest_ticks": -1}}}`)
+  tab.visit("/")
+  expect figure(tab, "room") == "1. The Bedroom"
+}
+
+test "a room can be won when nothing can be saved" {
+  tab = open_game()
+  tab.set_storage_full(true)
+  win_bedroom(tab)
+  tab.click("Next room")
+  tab.press("space")
+  wait(500ms)
+  expect figure(tab, "time") == "0.5 s"
+}

@@ -1,0 +1,39 @@
+// The best that the player has done in each room.
+import json { Json }
+import ./game { Finish }
+import ./house { Level }
+
+// These pull against each other, so they usually come from different climbs.
+pub data Best { fewest_ticks: Size, most_foam: Size }
+Best is Json
+
+// A room is saved under its name, so that rooms can be added or reordered.
+pub type Records { rooms: Map<Text, Best> = Map() }
+pub Records is Json
+
+pub fn Records.new() -> Records { Records {} }
+
+pub fn Records.best(self, level: Level) -> Best? { @rooms.get(level.name) }
+
+pub fn Records.add(edit self, level: Level, finish: Finish) {
+  claim @best(level) is some(best)
+    and best.fewest_ticks <= finish.ticks
+    and best.most_foam >= finish.foam
+
+  // No record is ever lost or made worse.
+  claim every name, before in old @rooms {
+    @rooms.get(name) is some(after)
+      and after.fewest_ticks <= before.fewest_ticks
+      and after.most_foam >= before.most_foam
+  }
+
+  so_far = @best(level) else Best { fewest_ticks: finish.ticks, most_foam: finish.foam }
+  @rooms[level.name] = Best {
+    fewest_ticks: min(so_far.fewest_ticks, finish.ticks),
+    most_foam: max(so_far.most_foam, finish.foam),
+  }
+}
+
+pub fn Records.first_unfinished(self) -> Level? {
+  Level.all.first_where(level => @best(level) is none)
+}

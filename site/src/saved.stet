@@ -1,0 +1,12 @@
+// What the browser keeps between visits.
+import storage
+import ./rules/game { Finish }
+import ./rules/house { Level }
+import ./rules/records { Records }
+
+live records_slot = storage.slot("records", Records())
+pub live bests = @records_slot.value
+
+pub fn add_finish(level: Level, finish: Finish) {
+  @records_slot.change(it => it.add(level, finish))
+}
