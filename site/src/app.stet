@@ -1,6 +1,7 @@
 // The Static Cat: rub up a charge, cling to the balloons, and reach the top of the wardrobe.
 import widgets/shortcuts
 import widgets/tooltips
+import ./advice { Advice, Help }
 import ./commands { Toolbar }
 import ./gauges { Gauges }
 import ./input { button_for }
@@ -35,7 +36,9 @@ view Page() {
     </header>
     <Gauges/>
     <Stage/>
+    <Advice/>
     if commands.panel == :rooms { <RoomPicker on.close={commands.close_panel()}/> }
+    if commands.panel == :help { <Help on.close={commands.close_panel()}/> }
     <tooltips.Tooltips/>
   </main>
 }

@@ -5,7 +5,7 @@
   translate: -50% -50%;
   display: grid;
   gap: 10px;
-  width: min(26rem, 90%);
+  width: min(30rem, 90%);
   padding: 20px 24px;
   border-radius: 16px;
   background: rgb(24 20 17 / 0.92);
@@ -16,7 +16,8 @@
 
 h2 {
   color: var(--ginger);
-  font-size: 1.7rem;
+  font-family: var(--font-heading);
+  font-size: 1.8rem;
 }
 
 h2, p {

@@ -2,7 +2,9 @@
 import ./commands
 import ./gauges { clock_text }
 import ./play
+import ./room_picker { best_text }
 import ./rules/game { Finish }
+import ./saved
 
 pub view Cards() {
   if play.is_paused {
@@ -29,6 +31,9 @@ view FinishCard(finish: Finish) {
     <p id="result">
       "On the wardrobe in {clock_text(finish.ticks)}, wearing {finish.foam.with_noun("piece")} of foam."
     </p>
+    if saved.bests.best(play.level) is some(best) {
+      <p id="best" class="muted">{best_text(best)}</p>
+    }
     if play.level.next() is none { <p>"That was the last wardrobe. The van can wait."</p> }
     <footer>
       <button on.click={play.enter(play.level)}>"Play again"</button>

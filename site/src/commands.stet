@@ -7,9 +7,10 @@ pub table Command | label: Str         | keys: Str {
   restart         | "Restart the room" | "r"
   pause           | "Pause"            | "p"
   rooms           | "Choose a room"    | "l"
+  help            | "Help"             | "h"
 }
 
-pub type Panel = | rooms
+pub type Panel = rooms | help
 
 pub var panel: Panel? = none
 
@@ -29,6 +30,7 @@ pub fn run(command: Command) {
     :restart => play.enter(play.level)
     :pause => if play.is_paused { play.resume() } else { play.pause() }
     :rooms => open(:rooms)
+    :help => open(:help)
   }
 }
 
@@ -37,6 +39,7 @@ pub view Toolbar() {
     <Tool command={:rooms} icon={icons.house}/>
     <Tool command={:restart} icon={icons.rotate_ccw}/>
     <Tool command={:pause} icon={icons.pause} aria-pressed={play.is_paused}/>
+    <Tool command={:help} icon={icons.circle_question_mark}/>
   </div>
 }
 

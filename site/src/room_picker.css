@@ -6,7 +6,7 @@
 .rooms {
   display: grid;
   grid-template-columns: repeat(auto-fill, minmax(15rem, 1fr));
-  gap: 16px;
+  gap: 10px;
   margin-block: 12px;
 }
 
@@ -14,6 +14,8 @@
   display: grid;
   align-content: start;
   gap: 2px;
+  padding: 4px;
+  border-radius: var(--radius);
   text-align: left;
   white-space: normal;
 }

@@ -8,7 +8,12 @@ import ./gauges { clock_text }
 import ./play
 import ./rules/game { Game }
 import ./rules/house { Level }
+import ./rules/records { Best }
 import ./saved
+
+pub fn best_text(best: Best) -> Text {
+  "Fastest {clock_text(best.fewest_ticks)} · Roundest {best.most_foam.with_noun("piece")}"
+}
 
 fn paint_preview(canvas: HTMLCanvasElement, level: Level) {
   if fresh_pen(canvas) is some(pen) {
@@ -39,9 +44,7 @@ pub view RoomPicker(on.close) {
           ></canvas>
           <strong>"{level.number()}. {level.title}"</strong>
           if saved.bests.best(level) is some(best) {
-            <small class="best">
-              "Fastest {clock_text(best.fewest_ticks)} · Roundest {best.most_foam.with_noun("piece")}"
-            </small>
+            <small class="best">{best_text(best)}</small>
           } else {
             <small>{level.idea}</small>
           }

@@ -7,6 +7,7 @@ test "a win is still listed after a reload, which opens the next room" {
   tab = open_game()
   win_bedroom(tab)
   record = "Fastest {figure(tab, "time")} · Roundest {number(tab, "worn")} pieces"
+  expect figure(tab, "best") == record
   tab.reload()
   expect figure(tab, "room") == "2. The Landing"
   tab.click("Choose a room")

@@ -3,6 +3,7 @@ import browser
 import ./art/frame { draw_frame }
 import ./art/furniture { draw_backdrop }
 import ./art/pen { fresh_pen }
+import ./art/signs { draw_signs }
 import ./cards { Cards }
 import ./play
 
@@ -10,10 +11,17 @@ fn paint_backdrop(canvas: HTMLCanvasElement) {
   if fresh_pen(canvas) is some(pen) { draw_backdrop(pen, play.level) }
 }
 
+fn paint_actors(canvas: HTMLCanvasElement) {
+  if fresh_pen(canvas) is some(pen) {
+    if play.level == :bedroom { draw_signs(pen, play.game) }
+    draw_frame(pen, play.game)
+  }
+}
+
 fn animate(canvas: HTMLCanvasElement) {
   var last_frame: F64? = none
   loop {
-    if fresh_pen(canvas) is some(pen) { draw_frame(pen, play.game) }
+    paint_actors(canvas)
     now = await Window.next_frame()
     play.advance((now - (last_frame else now)) / 1000.0)
     last_frame = now

@@ -1,4 +1,4 @@
-import test_tabs
+import test_tabs { wait }
 import ./player { color_in, open_game }
 
 with test_tabs
@@ -17,5 +17,10 @@ test "the cat, the balloons and the foam are drawn where the rules have them" {
   expect color_in(tab, "#actors", 680, 340) == "#f85973"
   expect color_in(tab, "#actors", 890, 260) == "#f8d359"
   expect color_in(tab, "#actors", 805, 615) != "clear"
+
+  // Above the heap there's only a sign, which fades after her first move.
+  expect color_in(tab, "#actors", 805, 595) == "#fff4de"
+  tab.press("space")
+  wait(5100ms)
   expect color_in(tab, "#actors", 805, 595) == "clear"
 }

@@ -26,6 +26,7 @@ pub fn Pen.at(self, origin: Vector, draw: fn()) {
 }
 
 pub fn Pen.rotate(self, angle: F64) { @context.rotate(angle) }
+pub fn Pen.fade(self, opacity: F64) { @context.global_alpha = opacity.clamp(0, 1) }
 pub fn Pen.scale(self, x: F64, y: F64) { @context.scale(x, y) }
 
 pub fn Pen.box(self, x: F64, y: F64, width: F64, height: F64, color: Str, corner: F64 = 0.0) {

@@ -46,9 +46,8 @@ pub fn Game.seconds(self) -> F64 { F64(@ticks) * tick }
 
 pub fn Game.is_under_way(self) -> Bool { @clock > 0 and @finish is none }
 
-// Whether she's hanging by a grip that's within a quarter of her weight.
 pub fn Game.is_slipping(self) -> Bool {
-  @hold is :hanging(_) and @scene.grip_on_touch() * 4 < @scene.weight() * 5
+  @hold is :hanging(_) and @scene.is_weak(@scene.grip_on_touch())
 }
 
 pub fn Game.press_jump(edit self) { @jump_wanted_until = @ticks + jump_memory }

@@ -46,6 +46,9 @@ pub fn Scene.grip_on_touch(self) -> Int { Attraction(@charge, 0, @foam.worn()).w
 
 pub fn Scene.could_hold(self) -> Bool { @grip_on_touch() >= @weight() }
 
+// Whether a grip is less than a quarter above her weight.
+pub fn Scene.is_weak(self, grip: Int) -> Bool { grip * 4 < @weight() * 5 }
+
 pub fn Scene.attraction_to(self, balloon: Balloon) -> Attraction {
   Attraction(@charge, @gap_to(balloon), @foam.worn())
 }

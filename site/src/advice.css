@@ -1,0 +1,34 @@
+.advice {
+  display: flex;
+  justify-content: space-between;
+  gap: 16px;
+  padding-inline: 4px;
+  font-size: 1.05rem;
+}
+
+.advice p {
+  margin: 0;
+}
+
+.keys {
+  color: var(--muted-foreground);
+  white-space: nowrap;
+}
+
+.keys kbd {
+  margin-left: 4px;
+  color: var(--foreground);
+}
+
+.help {
+  width: min(38rem, 94vw);
+  max-width: none;
+}
+
+.help :is(p, ul) {
+  margin-block: 10px;
+}
+
+.help b {
+  color: var(--ginger);
+}
