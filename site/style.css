@@ -6,6 +6,7 @@
   --radius: 10px;
   --font-sans: ui-rounded, "Trebuchet MS", system-ui, sans-serif;
   --font-heading: "Iowan Old Style", Georgia, "Liberation Serif", serif;
+  --around-room: 10.5rem;
   --panel: #27231e;
   --static: #8be9ff;
   --ginger: #f6a44f;
@@ -15,7 +16,9 @@
 main {
   display: grid;
   gap: 10px;
-  width: min(100%, max(44rem, (100dvh - 12.5rem) * 16 / 9));
+  grid-template-columns: minmax(0, 1fr);
+  container-type: inline-size;
+  width: min(100%, max(34rem, (100dvh - var(--around-room)) * 16 / 9));
   margin-inline: auto;
   padding: 10px 12px;
 }
@@ -43,4 +46,23 @@ h1 em {
 .toolbar {
   display: flex;
   margin-left: auto;
+}
+
+@media (pointer: coarse) {
+  :root { --around-room: 18rem; }
+}
+
+@container (max-width: 48rem) {
+  .masthead h1 { font-size: 1.15rem; }
+  #room { font-size: 0.8rem; }
+}
+
+@media (max-width: 40rem) and (orientation: portrait) {
+  .masthead { display: grid; column-gap: 0; }
+  .toolbar { grid-area: 1 / 2 / 3; }
+}
+
+@media (orientation: landscape) and (max-height: 32rem) {
+  :root { --around-room: 6rem; }
+  main { gap: 4px; padding-block: 0; }
 }

@@ -32,3 +32,14 @@
 .help b {
   color: var(--ginger);
 }
+
+@media (pointer: coarse), (max-width: 56rem) {
+  .keys { display: none; }
+
+  /* There's always room for two lines, so that the pads don't move under a thumb. */
+  .advice { min-height: 2lh; font-size: 0.9rem; }
+}
+
+@media (orientation: landscape) and (max-height: 32rem) {
+  .advice { min-height: 0; font-size: 0.8rem; }
+}

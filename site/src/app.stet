@@ -8,6 +8,7 @@ import ./input { button_for }
 import ./play
 import ./room_picker { RoomPicker }
 import ./stage { Stage }
+import ./touch_pad { TouchPad }
 
 var listener = shortcuts.Listener()
 
@@ -37,6 +38,7 @@ view Page() {
     <Gauges/>
     <Stage/>
     <Advice/>
+    <TouchPad/>
     if commands.panel == :rooms { <RoomPicker on.close={commands.close_panel()}/> }
     if commands.panel == :help { <Help on.close={commands.close_panel()}/> }
     <tooltips.Tooltips/>

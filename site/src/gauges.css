@@ -71,3 +71,21 @@ i {
 .foam { --color: #f4f1e6; }
 .holding { --color: #93f0a8; }
 .slipping { --color: #ff8080; }
+
+@container (max-width: 62rem) {
+  .grip small { display: none; }
+  p span { left: auto; right: 0; }
+}
+
+@container (max-width: 48rem) {
+  .gauges { grid-template-columns: 5fr 11fr 6fr 5fr; gap: 4px; }
+  .gauge { min-width: 0; padding: 3px 8px 7px; }
+  p { font-size: 0.68rem; }
+  small { display: none; }
+}
+
+@media (max-width: 40rem) and (orientation: portrait) {
+  .gauges { grid-template-columns: 5fr 6fr 5fr; }
+  .grip { grid-area: 2 / 1 / auto / -1; }
+  .grip p { font-size: 0.85rem; }
+}

@@ -11,4 +11,14 @@ canvas {
   inset: 0;
   width: 100%;
   height: 100%;
+  object-fit: cover;
+  object-position: inherit;
+}
+
+@media (max-width: 40rem) and (orientation: portrait) {
+  .stage {
+    width: 100%;
+    max-height: max(57vw, 100dvh - 21rem);
+    aspect-ratio: 1;
+  }
 }

@@ -6,6 +6,7 @@ import ./art/pen { fresh_pen }
 import ./art/signs { draw_signs }
 import ./cards { Cards }
 import ./play
+import ./rules/room { room_width }
 
 fn paint_backdrop(canvas: HTMLCanvasElement) {
   if fresh_pen(canvas) is some(pen) { draw_backdrop(pen, play.level) }
@@ -28,8 +29,13 @@ fn animate(canvas: HTMLCanvasElement) {
   }
 }
 
+// A narrow screen shows only part of the room. This is how far along it to look, as a percentage.
+fn pan() -> F64 {
+  (play.game.scene.cat.feet.x / room_width * 200.0 - 50.0).clamp(0, 100)
+}
+
 pub view Stage() {
-  <div class="stage">
+  <div class="stage" style.object-position="{pan()}% 50%">
     <canvas
       id="backdrop"
       key={play.level}

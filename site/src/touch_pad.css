@@ -1,0 +1,52 @@
+.pads {
+  display: none;
+  grid-template-columns: 3fr 2fr;
+  gap: 16px;
+  touch-action: none;
+  user-select: none;
+  -webkit-user-select: none;
+}
+
+.pad {
+  display: flex;
+  gap: 2px;
+  height: 5.5rem;
+  overflow: hidden;
+  border-radius: 20px;
+}
+
+span {
+  display: grid;
+  flex: 1;
+  place-items: center;
+  background: #3a332b;
+  font-size: 1.4rem;
+  font-weight: bold;
+}
+
+.down {
+  background: var(--ginger);
+  color: #27190c;
+}
+
+@media (pointer: coarse) {
+  .pads {
+    display: grid;
+  }
+}
+
+/* On a phone that's on its side, the pads go on either side of the room. */
+@media (orientation: landscape) and (max-height: 32rem) {
+  .pads {
+    position: fixed;
+    inset: auto 6px 10px;
+    grid-template-columns: 8.5rem 7rem;
+    justify-content: space-between;
+    opacity: 0.8;
+    pointer-events: none;
+  }
+
+  .pad {
+    pointer-events: auto;
+  }
+}
