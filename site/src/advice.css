@@ -41,5 +41,13 @@
 }
 
 @media (orientation: landscape) and (max-height: 32rem) {
-  .advice { min-height: 0; font-size: 0.8rem; }
+  /* There's no room below, so the advice lies on the floorboards. */
+  .advice {
+    position: relative;
+    justify-content: center;
+    min-height: 0;
+    margin-top: -1.3rem;
+    font-size: 0.72rem;
+    text-shadow: 0 0 3px black;
+  }
 }

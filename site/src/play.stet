@@ -1,4 +1,5 @@
 // The game that's being played, and the buttons that are steering it.
+import ./art/effects { Effects }
 import ./input { Button, Input }
 import ./rules/game { Event, Game }
 import ./rules/house { Level }
@@ -10,6 +11,7 @@ const longest_frame = 0.1
 
 pub var level = saved.bests.first_unfinished() else Level.bedroom
 pub var game = Game(@level.room())
+pub var marks = Effects()
 pub var held = Input()
 pub var is_paused = false
 
@@ -19,6 +21,7 @@ var spare_seconds = 0.0
 pub fn enter(next: Level) {
   @level = next
   @game = Game(next.room())
+  @marks = Effects()
   @spare_seconds = 0.0
   resume()
 }
@@ -29,6 +32,7 @@ pub fn advance(seconds: F64) {
   while @spare_seconds >= tick {
     @spare_seconds -= tick
     events = @game.step(@held.controls())
+    @marks.follow(@game, events)
     for event in events { respond_to(event) }
   }
 }

@@ -15,6 +15,7 @@ fn paint_backdrop(canvas: HTMLCanvasElement) {
 fn paint_actors(canvas: HTMLCanvasElement) {
   if fresh_pen(canvas) is some(pen) {
     if play.level == :bedroom { draw_signs(pen, play.game) }
+    play.marks.draw(pen, play.game.seconds())
     draw_frame(pen, play.game)
   }
 }

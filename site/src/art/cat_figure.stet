@@ -23,6 +23,7 @@ pub fn draw_cat(pen: Pen, game: Game) {
   look = Look { mood: mood_of(game), frizz, seconds: game.seconds() }
   pen.glow(cat.center(), cat.radius + 60.0, "139 233 255", 0.5 * frizz)
   pen.at(cat.center(), () => {
+    if look.mood == :asleep { draw_snores(pen, look.seconds) }
     if game.hold is :hanging(held) {
       up = game.scene.balloons[held].center - cat.center()
       pen.rotate(up.y.atan2(up.x) + pi / 2.0)
@@ -92,6 +93,13 @@ fn draw_curled(pen: Pen, game: Game, look: Look) {
   draw_worn_foam(pen, game.scene.foam)
   pen.stroke("M-23 2 q-6 13 24 11", 8, dark_ginger)
   pen.at(Vector(20, 0), () => draw_head(pen, look))
+}
+
+fn draw_snores(pen: Pen, seconds: F64) {
+  for snore in 0..3 {
+    risen = (seconds * 0.3 + F64(snore) / 3.0).floor_mod(1.0)
+    pen.label("z", risen * 30.0, -34.0 - risen * 60.0, 20, "rgb(255 255 255 / {1.0 - risen})")
+  }
 }
 
 fn draw_leg(pen: Pen, hip: Vector, paw: Vector, color: Str) {

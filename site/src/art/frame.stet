@@ -4,12 +4,15 @@ import ../rules/room { floor_y }
 import ../rules/scene { Scene }
 import ./balloons { draw_balloons }
 import ./cat_figure { draw_cat }
+import ./field { draw_field, draw_spare_grip }
 import ./foam_pieces { draw_loose_foam }
 import ./pen { Pen }
 
 pub fn draw_frame(pen: Pen, game: Game) {
   draw_shadow(pen, game.scene)
+  draw_field(pen, game)
   draw_balloons(pen, game)
+  draw_spare_grip(pen, game)
   draw_loose_foam(pen, game.scene.foam)
   draw_cat(pen, game)
 }

@@ -45,6 +45,15 @@ pub fn Pen.oval(self, x: F64, y: F64, radius_x: F64, radius_y: F64, color: Str) 
 
 pub fn Pen.dot(self, x: F64, y: F64, radius: F64, color: Str) { @oval(x, y, radius, radius, color) }
 
+// A slice of a circle about the origin, which opens clockwise from the x axis.
+pub fn Pen.wedge(self, radius: F64, angle: F64, color: Str) {
+  @context.fill_style = color
+  @context.begin_path()
+  @context.move_to(0, 0)
+  @context.arc(0, 0, radius, 0, angle)
+  @context.fill()
+}
+
 pub fn Pen.polygon(self, points: [Vector], color: Str) {
   @context.fill_style = color
   @context.begin_path()

@@ -21,7 +21,7 @@ fn signs_for(game: Game) -> List<(Vector, Text)> {
   room = game.scene.room
   var signs = List<(Vector, Text)>()
   for rug in room.rugs {
-    signs.push((Vector(rug.middle() + 60.0, rug.top - 10.0), "1. Run here to charge"))
+    signs.push((Vector(rug.middle() + 90.0, rug.top - 10.0), "1. Run here to charge"))
   }
 
   if game.scene.balloons.first() is some(balloon) {
