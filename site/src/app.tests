@@ -72,3 +72,18 @@ test "the browser's own shortcuts are left alone" {
   hold_key(tab, "d", 300ms)
   expect figure(tab, "time") == "0.0 s"
 }
+
+test "the sound stays off after a reload" {
+  tab = open_game()
+  expect tab.attribute("Mute", "aria-pressed") == "false"
+  tab.press("m")
+  tab.reload()
+  expect tab.attribute("Mute", "aria-pressed") == "true"
+}
+
+test "random clicks and keys never break the page" {
+  set_time_limit(120s)
+  tab = open_game()
+  reach_first_balloon(tab)
+  tab.run_random_steps(40)
+}

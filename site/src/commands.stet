@@ -2,11 +2,13 @@
 import icons { Icon }
 import widgets/shortcuts
 import ./play
+import ./saved
 
 pub table Command | label: Str         | keys: Str {
   restart         | "Restart the room" | "r"
   pause           | "Pause"            | "p"
   rooms           | "Choose a room"    | "l"
+  mute            | "Mute"             | "m"
   help            | "Help"             | "h"
 }
 
@@ -30,6 +32,7 @@ pub fn run(command: Command) {
     :restart => play.enter(play.level)
     :pause => if play.is_paused { play.resume() } else { play.pause() }
     :rooms => open(:rooms)
+    :mute => saved.toggle_sound()
     :help => open(:help)
   }
 }
@@ -39,6 +42,11 @@ pub view Toolbar() {
     <Tool command={:rooms} icon={icons.house}/>
     <Tool command={:restart} icon={icons.rotate_ccw}/>
     <Tool command={:pause} icon={icons.pause} aria-pressed={play.is_paused}/>
+    <Tool
+      command={:mute}
+      icon={if saved.is_muted { icons.volume_x } else { icons.volume_2 }}
+      aria-pressed={saved.is_muted}
+    />
     <Tool command={:help} icon={icons.circle_question_mark}/>
   </div>
 }

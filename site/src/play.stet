@@ -5,6 +5,7 @@ import ./rules/game { Event, Game }
 import ./rules/house { Level }
 import ./rules/room { tick }
 import ./saved
+import ./sound { make_noise }
 
 // A hidden tab gets no frames, so a longer gap than this many seconds counts as this.
 const longest_frame = 0.1
@@ -38,6 +39,7 @@ pub fn advance(seconds: F64) {
 }
 
 fn respond_to(event: Event) {
+  make_noise(event, @game.scene.foam.worn())
   if event == :arrived and @game.finish is some(finish) { saved.add_finish(@level, finish) }
 }
 

@@ -7,6 +7,11 @@ import ./rules/records { Records }
 live records_slot = storage.slot("records", Records())
 pub live bests = @records_slot.value
 
+live muted_slot = storage.slot("muted", false)
+pub live is_muted = @muted_slot.value
+
+pub fn toggle_sound() { @muted_slot.set(not @is_muted) }
+
 pub fn add_finish(level: Level, finish: Finish) {
   @records_slot.change(it => it.add(level, finish))
 }
