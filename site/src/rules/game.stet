@@ -37,6 +37,8 @@ pub type Game {
 }
   // She has a hold exactly when her grip is at least her weight.
   claim (@hold is :free) == (@scene.grip() < @scene.weight())
+  // What she holds is the nearest balloon, whose pull that grip is.
+  claim @hold is :free or @hold.balloon() == @scene.nearest_balloon()
   // A cat who is touching a radiator has neither charge nor foam.
   claim if @scene.is_at_radiator() { @scene.charge == 0 and @scene.foam.worn() == 0 }
 

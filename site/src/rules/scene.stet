@@ -59,6 +59,9 @@ fn Scene.gap_to(self, balloon: Balloon) -> Gap {
 
 pub fn Scene.nearest_balloon(self) -> Size? {
   claim (result is none) == @balloons.is_empty()
+  claim if result is some(nearest) {
+    every other in 0..@balloons.size { @gap_to(@balloons[nearest]) <= @gap_to(@balloons[other]) }
+  }
 
   gaps = @balloons.map(balloon => @gap_to(balloon))
   gaps.find(try gaps.min())
