@@ -71,3 +71,16 @@ test "foam is drawn where it lies, and then in the pile by the radiator" {
   expect color_in(tab, "#actors", 825, 635) == "clear"
   expect color_in(tab, "#actors", 1135, 635) != "clear"
 }
+
+test "the foam that she wears is drawn on her" {
+  tab = open_game()
+  choose_room(tab, "2. The Landing")
+  hold_key(tab, "right", 1400ms)
+  hold_key(tab, "left", 4s)
+  expect number(tab, "worn") == 47
+
+  // Against the wall her middle is at 41, 609, and these are on the lower half of the ball.
+  tints: List<Text> = ["#ffffff", "#f4f1e6", "#d8f5e0", "#ffe3ea"]
+  samples = List.filled_by(12, step => color_in(tab, "#actors", 19.0 + 4.0 * F64(step), 632))
+  expect samples.count(color => tints.has(color)) >= 5
+}
