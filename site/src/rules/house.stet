@@ -97,11 +97,11 @@ fn attic() -> Room {
   Room {
     start: Vector(700.0, floor_y),
     wardrobe: Ledge { left: 1060.0, right: 1270.0, top: 170.0 },
-    furniture: [piece(:shelf, 0.0, 470.0, 440.0), piece(:boxes, 40.0, 170.0, 590.0)],
+    furniture: [piece(:shelf, 0.0, 470.0, 440.0), piece(:boxes, 170.0, 300.0, 600.0)],
     rugs: [Ledge { left: 560.0, right: 900.0 }, Ledge { left: 220.0, right: 460.0, top: 440.0 }],
     radiators: [radiator(50.0, top: 440.0), radiator(1000.0)],
     moorings: [balloon(500.0, 220.0), balloon(710.0, 180.0), balloon(920.0, 170.0)],
-    spills: [heap(25, 280.0), heap(25, 420.0), heap(9, 520.0), heap(4, 100.0, top: 590.0)],
+    spills: [heap(25, 230.0, top: 600.0), heap(25, 420.0), heap(9, 520.0), heap(4, 330.0)],
   }
 }
 
