@@ -31,6 +31,23 @@ footer {
   margin-top: 6px;
 }
 
+/* In a small room the card keeps low, so that she can be seen on the wardrobe. */
+@container (max-width: 48rem) {
+  .notice {
+    top: auto;
+    bottom: 8px;
+    translate: -50% 0;
+    gap: 2px;
+    width: min(21rem, 96%);
+    padding: 8px 10px 10px;
+    font-size: 0.75rem;
+  }
+
+  h2 {
+    font-size: 1.2rem;
+  }
+}
+
 /* The card waits while she strolls to her cushion. */
 @media (prefers-reduced-motion: no-preference) {
   .finish {
@@ -41,6 +58,6 @@ footer {
 @keyframes rise {
   from {
     opacity: 0;
-    translate: -50% -40%;
+    transform: translateY(1rem);
   }
 }
