@@ -13,6 +13,8 @@ import ./touch_pad { TouchPad }
 var listener = shortcuts.Listener()
 
 fn key_down(event: KeyEvent) {
+  // A Mac doesn't report a key that's let go while Command is down.
+  if event.meta { play.step_away() }
   if event.ctrl or event.alt or event.meta { return }
   if button_for(event.code) is some(button) {
     event.prevent_default()

@@ -87,3 +87,11 @@ test "random clicks and keys never break the page" {
   reach_first_balloon(tab)
   tab.run_random_steps(40)
 }
+
+test "the Command key pauses, so that no key is left held" {
+  tab = open_game()
+  tab.key_down("right")
+  wait(300ms)
+  tab.key_down("meta")
+  expect tab.is_visible("Resume")
+}
