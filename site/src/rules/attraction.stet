@@ -1,6 +1,7 @@
 // The one law of static in the game. It bends the cat's jumps, draws the foam to her, and is her
 // grip on a balloon.
-import ./vector { Vector }
+import ./room { is_in_room }
+import ./vector { Vector, distance }
 
 // Each unit of charge holds up one gram, when a clean cat touches a balloon.
 pub const full_charge = 12_000
@@ -25,8 +26,17 @@ pub type Pieces = Int where 0 <= it <= most_pieces
 
 // The distance between the edges of two round things, whose radii add up to `reach`.
 pub fn gap_between(a: Vector, b: Vector, reach: F64) -> Gap {
+  claim if is_in_room(a) and is_in_room(b) and reach >= 0.0 {
+    is_rounded_down(result, max(distance(a, b) - reach, 0.0))
+  }
+
+  prove identical((a - b).length(), distance(a, b))
+  prove if is_in_room(a) and is_in_room(b) { 0.0 <= distance(a, b) <= 1500.0 }
+  prove if is_in_room(a) and is_in_room(b) and reach >= 0.0 { distance(a, b) - reach <= 1500.0 }
   ((a - b).length() - reach).to_int_clamped(0, widest_gap)
 }
+
+pub spec fn is_rounded_down(gap: Int, exact: F64) -> Bool { F64(gap) <= exact < F64(gap + 1) }
 
 // A force in grams. It's an exact fraction, so that rounding can't hide a small change.
 pub type Attraction { numerator: Int, denominator: Int }
@@ -55,6 +65,48 @@ spec fn is_weaker(a: Attraction, b: Attraction) -> Bool {
 pub proof fn weakens_with_distance(charge: Charge, near: Gap, far: Gap, foam: Pieces) {
   require charge > 0 and near < far
   claim is_weaker(Attraction(charge, far, foam), Attraction(charge, near, foam))
+}
+
+// The same holds of places, right across the room. Further off is never stronger, and once she
+// isn't touching, a unit further off is weaker. The extra thousandth allows for rounding.
+pub proof fn weakens_across_the_room(
+  cat: Vector,
+  near: Vector,
+  far: Vector,
+  reach: F64,
+  charge: Charge,
+  foam: Pieces,
+) {
+  require is_in_room(cat) and is_in_room(near) and is_in_room(far) and 0.0 <= reach <= 1000.0
+
+  spec near_gap = gap_between(cat, near, reach)
+  spec far_gap = gap_between(cat, far, reach)
+  claim if distance(cat, far) >= distance(cat, near) {
+    not is_weaker(Attraction(charge, near_gap, foam), Attraction(charge, far_gap, foam))
+  }
+
+  claim if charge > 0 and distance(cat, far) >= max(distance(cat, near), reach) + 1.001 {
+    is_weaker(Attraction(charge, far_gap, foam), Attraction(charge, near_gap, foam))
+  }
+
+  prove 0.0 <= distance(cat, near) <= 1500.0
+  prove 0.0 <= distance(cat, far) <= 1500.0
+  gaps_keep_order(distance(cat, near), distance(cat, far), reach, near_gap, far_gap)
+  if charge > 0 and near_gap < far_gap { weakens_with_distance(charge, near_gap, far_gap, foam) }
+}
+
+proof fn gaps_keep_order(near: F64, far: F64, reach: F64, near_gap: Gap, far_gap: Gap) {
+  require 0.0 <= near <= 1500.0 and 0.0 <= far <= 1500.0 and 0.0 <= reach <= 1000.0
+  require is_rounded_down(near_gap, max(near - reach, 0.0))
+  require is_rounded_down(far_gap, max(far - reach, 0.0))
+  claim if far >= near { near_gap <= far_gap }
+  claim if far >= max(near, reach) + 1.001 { near_gap < far_gap }
+
+  prove if far >= near { far - reach >= near - reach }
+  prove if far >= near { max(far - reach, 0.0) >= max(near - reach, 0.0) }
+  prove if far >= near { F64(near_gap) < F64(far_gap + 1) }
+  prove if far >= max(near, reach) + 1.001 { far - reach >= max(near - reach, 0.0) + 1.0005 }
+  prove if far >= max(near, reach) + 1.001 { F64(near_gap) + 1.0 < F64(far_gap + 1) }
 }
 
 pub proof fn weakens_with_foam(charge: Charge, gap: Gap, less: Pieces, more: Pieces) {

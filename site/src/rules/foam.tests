@@ -1,9 +1,14 @@
-import ./attraction { full_charge }
+import ./attraction { full_charge, grams_by_hand }
 import ./room { floor_y, sample_room, ticks_per_second }
 
 fn heap_at(x: F64, pieces: Size) -> Foam { Foam([Spill { foot: Vector(x, floor_y), pieces }]) }
 
 fn fur_at(x: F64, charge: Charge) -> Fur { Fur { center: Vector(x, 626.0), radius: 24.0, charge } }
+
+// Foam that a cat is already wearing.
+pub fn coat_of(pieces: Size) -> Foam {
+  Foam { pieces: List.filled_by(pieces, order => :worn(order)) }
+}
 
 fn Foam.run(edit self, fur: Fur, seconds: Int) {
   room = sample_room()
@@ -29,6 +34,20 @@ test "foam flies to a charged cat nearby" {
   var foam = heap_at(300.0, 9)
   foam.run(fur_at(400.0, full_charge), 2)
   expect (foam.worn(), foam.loose()) == (9, 0)
+}
+
+test "a piece in the air is pulled by the law, at every distance across the room" {
+  (worn, room) = (each(0, 30), sample_room())
+  fur = Fur { center: Vector(30.0, 100.0), radius: 24.0, charge: 9000 }
+  for gap in 1..1200 {
+    var foam = coat_of(worn)
+    foam.pieces.push(:flying(Vector(59.5 + F64(gap), 100.0), Vector {}))
+    foam.step(fur, room)
+
+    // Each gram speeds a piece up by one unit in a second.
+    expect foam.pieces[worn] is :flying(_, velocity)
+      and (-velocity.x * 120.0).is_near(grams_by_hand(9000, gap, worn), 1e-6)
+  }
 }
 
 test "the foam that she wears smothers her pull on the rest" {

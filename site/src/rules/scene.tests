@@ -1,8 +1,17 @@
-import ./room { Mooring, floor_y, sample_room }
+import ./attraction { grams_by_hand }
+import ./foam { coat_of }
+import ./room { Mooring, Spill, floor_y, sample_room }
 
-fn scene_with(balloons: [Vector], charge: Charge) -> Scene {
+fn scene_with(balloons: [Vector], charge: Charge, worn: Size = 0) -> Scene {
   moorings = balloons.map(home => Mooring { home })
-  Scene { ..Scene(Room { ..sample_room(), moorings }), charge }
+  spills: List<Spill> = [Spill { foot: Vector(60.0, floor_y), pieces: worn }]
+  clean = Scene(Room { ..sample_room(), moorings, spills })
+  Scene {
+    ..clean,
+    cat: Cat { ..clean.cat, radius: radius_with(worn) },
+    charge,
+    foam: coat_of(worn),
+  }
 }
 
 fn Scene.run(edit self, steer: Steer, ticks: Int) {
@@ -54,6 +63,23 @@ test "charge bends a jump toward a balloon, and bends it less from further off" 
   expect 10.0 < bend(480.0, 6000) < bend(480.0, full_charge)
   expect 0.0 < bend(560.0, full_charge) < bend(480.0, full_charge)
   expect bend(120.0, full_charge) < -10.0
+}
+
+test "every balloon pulls her by the law, at every distance across the room" {
+  // Her middle is at 100, 200, so one balloon is level with her and the other straight above.
+  (worn, radius, weight) = each((0, 24.0, 4000.0), (30, 36.0, 4150.0))
+  above = Vector(100.0, 200.0 - radius - 48.0 - 70.5)
+  for gap in 0..1090 {
+    var scene =
+      scene_with([Vector(100.0 + radius + 48.5 + F64(gap), 200.0), above], 9000, worn: worn)
+    scene.cat = Cat { feet: Vector(100.0, 200.0 + radius), radius, is_on_ground: false }
+    scene.run(:straight, 1)
+
+    // A pull that equals her weight is worth one gravity.
+    grams = scene.cat.velocity * (120.0 / 1500.0 * weight)
+    expect grams.x.is_near(grams_by_hand(9000, gap, worn), 1e-6)
+    expect (weight - grams.y).is_near(grams_by_hand(9000, 70, worn), 1e-6)
+  }
 }
 
 test "wherever she meets a balloon, she swings round to hang beneath it" {
