@@ -1,5 +1,6 @@
 // How the cat runs, jumps and bounces. `foam` is always the number of pieces that she wears.
-import ./room { Room, kept_in_room, tick }
+import ./attraction { Pieces }
+import ./room { Room, feet_kept_in_room, tick }
 import ./vector { Vector }
 
 pub const gravity = 1500.0
@@ -26,7 +27,11 @@ pub table Steer | sign: F64 {
   right         | 1.0
 }
 
-pub fn radius_with(foam: Size) -> F64 { (24.0 * 24.0 + 24.0 * F64(foam)).sqrt() }
+pub fn radius_with(foam: Pieces) -> F64 {
+  claim 24.0 <= result <= 160.0
+
+  (24.0 * 24.0 + 24.0 * F64(foam)).sqrt()
+}
 
 // The share of her speed that she keeps when she hits something.
 pub fn bounciness_with(foam: Size) -> F64 { 0.92 * F64(foam) / (F64(foam) + 14.0) }
@@ -98,7 +103,7 @@ pub fn Cat.fall(edit self, pull: Vector, foam: Size, room: Room) -> Bool {
 
 fn Cat.move_between_walls(edit self, bounciness: F64) {
   wanted = @feet + @velocity * tick
-  @feet = Vector(kept_in_room(wanted, @radius).x, max(wanted.y, 2.0 * @radius))
+  @feet = feet_kept_in_room(wanted, @radius)
   if (wanted.x - @feet.x) * @velocity.x > 0.0 { @velocity.x *= -bounciness }
   if wanted.y < @feet.y { @velocity.y = @velocity.y.abs() * bounciness }
 }
@@ -112,5 +117,5 @@ pub fn Cat.swing_under(edit self, pivot: Vector, length: F64, steer: Steer) {
   @launch(@velocity + (stretch * swing_stiffness - @velocity * swing_damping) * tick)
 
   swung = (offset + @velocity * tick).at_most(max(offset.length() - reeling_speed * tick, length))
-  @feet = kept_in_room(pivot + swung, @radius) + Vector(0.0, @radius)
+  @feet = feet_kept_in_room(pivot + swung + Vector(0.0, @radius), @radius)
 }

@@ -52,7 +52,17 @@ test "the walls stop her" {
   expect cat.feet.x == room_width - 24.0
 }
 
+test "the ceiling stops her, and so does the floor when she swings under a low balloon" {
+  var cat = Cat { feet: Vector(200.0, 60.0), velocity: Vector(0.0, -900.0), is_on_ground: false }
+  expect cat.play(20) == floor_y - 48.0
+
+  cat = cat_at(200.0, floor_y)
+  for _ in 0..60 { cat.swing_under(Vector(200.0, 600.0), 64.0, :straight) }
+  expect cat.feet == Vector(200.0, floor_y)
+}
+
 test "each piece of foam makes her rounder and bouncier" {
+  expect [0, 30, 72].map(foam => radius_with(foam)) == [24.0, 36.0, 48.0]
   for foam in 0..200 {
     expect radius_with(foam) < radius_with(foam + 1)
     expect bounciness_with(foam) < bounciness_with(foam + 1) < 1.0

@@ -18,13 +18,18 @@ pub fn kept_in_room(point: Vector, radius: F64) -> Vector {
   Vector(between(point.x, radius, room_width - radius), between(point.y, radius, floor_y - radius))
 }
 
+// The same, for something that's placed by its lowest point.
+pub fn feet_kept_in_room(feet: Vector, radius: F64) -> Vector {
+  Vector(between(feet.x, radius, room_width - radius), between(feet.y, 2.0 * radius, floor_y))
+}
+
 // Unlike `clamp`, this is in range even for a NaN.
 fn between(value: F64, low: F64, high: F64) -> F64 {
   if value > high { high } else if value >= low { value } else { low }
 }
 
 // A level stretch that things land on from above, and pass through from below.
-pub data Ledge { left: F64, right: F64, top: F64 = floor_y }
+pub data Ledge { left: F64, right: F64, top: F64 = floor_y } where 0.0 <= top <= floor_y
 
 pub fn Ledge.spans(self, x: F64) -> Bool { @left <= x <= @right }
 pub fn Ledge.is_under(self, feet: Vector) -> Bool { @spans(feet.x) and @top == feet.y }
@@ -63,10 +68,12 @@ pub data Room {
   radiators: List<Radiator> = [],
   moorings: List<Mooring> = [],
   spills: List<Spill> = [],
-}
+} where is_in_room(start)
 
 // The height of the first ledge that something meets as it falls at `x`, from one y to another.
 pub fn Room.landing(self, x: F64, from: F64, to: F64) -> F64? {
+  claim if result is some(top) { 0.0 <= top <= floor_y } else { not (to >= floor_y) }
+
   var highest: F64? = if to >= floor_y { floor_y } else { none }
   if @wardrobe.is_crossed(x, from, to) { highest = @wardrobe.top }
   for piece in @furniture {

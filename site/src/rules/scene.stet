@@ -3,7 +3,7 @@ import ./attraction { Attraction, Charge, Gap, full_charge, gap_between, weight_
 import ./balloon { Balloon, balloon_radius }
 import ./cat { Cat, Steer, gravity, radius_with }
 import ./foam { Foam, Fur }
-import ./room { Room }
+import ./room { Room, is_in_room }
 import ./vector { Vector }
 
 // She gains this much charge for each unit of rug that she crosses.
@@ -27,6 +27,10 @@ pub type Scene {
 }
   // No piece of foam is ever lost or made.
   claim @foam.pieces.size == @room.spills.sum(spill => spill.pieces)
+  // The cat never leaves the room, so she can't carry any foam out of it.
+  claim is_in_room(@cat.feet)
+  // She's always as round as her foam makes her.
+  claim @cat.radius == radius_with(@foam.worn())
 
 pub fn Scene.new(room: Room) -> Scene {
   balloons = room.moorings.map(mooring => Balloon(mooring))
