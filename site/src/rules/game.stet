@@ -40,7 +40,9 @@ pub type Game {
   // What she holds is the nearest balloon, whose pull that grip is.
   claim @hold is :free or @hold.balloon() == @scene.nearest_balloon()
   // A cat who is touching a radiator has neither charge nor foam.
-  claim if @scene.is_at_radiator() { @scene.charge == 0 and @scene.foam.worn() == 0 }
+  claim if @scene.meets_radiator(@scene.foam.worn()) {
+    @scene.charge == 0 and @scene.foam.worn() == 0
+  }
 
 pub fn Game.new(room: Room) -> Game { Game { scene: Scene(room) } }
 

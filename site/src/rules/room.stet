@@ -1,5 +1,5 @@
 // The parts of a room that never move, and the units that everything else is measured in.
-import ./vector { Vector }
+import ./vector { Vector, is_modest, nearer_on_both_axes, squared_distance }
 
 pub const room_width = 1280.0
 pub const room_height = 720.0
@@ -43,14 +43,37 @@ pub const radiator_width = 80.0
 pub const radiator_height = 76.0
 
 // `foot` is the middle of its bottom edge.
-pub data Radiator { foot: Vector }
+pub data Radiator { foot: Vector } where is_in_room(foot)
+
+spec fn Radiator.covers(self, point: Vector) -> Bool {
+  @foot.x - 40.0 <= point.x <= @foot.x + 40.0 and @foot.y - 76.0 <= point.y <= @foot.y
+}
+
+// What touching means: some part of the radiator is inside the ball.
+pub spec fn Radiator.overlaps(self, center: Vector, radius: F64) -> Bool {
+  any point: Vector {
+    @covers(point) and squared_distance(center, point) <= radius * radius
+  }
+}
 
 pub fn Radiator.touches(self, center: Vector, radius: F64) -> Bool {
+  claim if is_modest(center) { result == @overlaps(center, radius) }
+
   nearest = Vector(
     between(center.x, @foot.x - radiator_width / 2.0, @foot.x + radiator_width / 2.0),
     between(center.y, @foot.y - radiator_height, @foot.y),
   )
-  (center - nearest).length() <= radius
+  prove @covers(nearest)
+  prove identical((center - nearest).squared_length(), squared_distance(center, nearest))
+  prove every point: Vector {
+    if is_modest(center) and @covers(point) {
+      squared_distance(center, nearest) <= squared_distance(center, point)
+    }
+  } by {
+    nearer_on_both_axes(center, nearest, point)
+  }
+
+  (center - nearest).squared_length() <= radius * radius
 }
 
 // A balloon floats at `home`. In a draft it goes `drift` further and comes back, every `period`

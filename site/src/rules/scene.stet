@@ -1,5 +1,5 @@
 // Everything in a room that moves, and the static between those things.
-import ./attraction { Attraction, Charge, Gap, full_charge, gap_between, weight_with }
+import ./attraction { Attraction, Charge, Gap, Pieces, full_charge, gap_between, weight_with }
 import ./balloon { Balloon, balloon_radius }
 import ./cat { Cat, Steer, gravity, radius_with }
 import ./foam { Foam, Fur }
@@ -72,7 +72,20 @@ pub fn Scene.nearest_balloon(self) -> Size? {
 }
 
 pub fn Scene.is_on_rug(self) -> Bool { @cat.is_on_ground and @room.has_rug_at(@cat.feet) }
-pub fn Scene.is_at_radiator(self) -> Bool { @room.has_radiator_at(@cat.center(), @cat.radius) }
+
+// Whether a cat who wore this many pieces would touch a radiator, with her feet where they are.
+pub spec fn Scene.meets_radiator(self, foam: Pieces) -> Bool {
+  radius = radius_with(foam)
+  any radiator in @room.radiators {
+    radiator.overlaps(Vector { x: @cat.feet.x, y: @cat.feet.y - radius }, radius)
+  }
+}
+
+pub fn Scene.is_at_radiator(self) -> Bool {
+  claim result == @meets_radiator(@foam.worn())
+
+  @room.has_radiator_at(@cat.center(), @cat.radius)
+}
 
 pub fn Scene.is_on_wardrobe(self) -> Bool { @room.wardrobe.is_under(@cat.feet) }
 

@@ -48,6 +48,16 @@ test "her grip is the pull of the nearest balloon" {
   expect scene_with([], 8000).grip() == 0
 }
 
+test "a round cat meets a radiator sooner than a clean one" {
+  // Its left side is at 600, and 30 pieces take her radius from 24 to 36.
+  (worn, first_touch) = each((0, 576.0), (30, 564.0))
+  var scene = scene_with([], 0, worn: worn)
+  scene.cat.feet.x = first_touch - 0.1
+  expect not scene.is_at_radiator()
+  scene.cat.feet.x = first_touch
+  expect scene.is_at_radiator()
+}
+
 // How far to the right she has gone, half a second into a jump straight up. Any later, a full
 // charge would have swung her past the balloon and back.
 fn bend(balloon_x: F64, charge: Charge) -> F64 {
