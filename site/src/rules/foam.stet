@@ -63,11 +63,15 @@ pub fn Foam.loose(self) -> Size {
   @pieces.count(piece => not piece.is_worn())
 }
 
-pub fn Foam.step(edit self, fur: Fur, room: Room) {
-  claim @pieces.size == old @pieces.size
-  claim every i in 0..@pieces.size {
-    if (old @pieces)[i].is_worn() { @pieces[i].is_worn() }
+// Every piece that was on her is still there, in the same place.
+pub spec fn Foam.still_wears(self, before: Foam) -> Bool {
+  @pieces.size == before.pieces.size and every i, piece in before.pieces {
+    if piece is :worn(_) { identical(@pieces[i], piece) }
   }
+}
+
+pub fn Foam.step(edit self, fur: Fur, room: Room) {
+  claim @still_wears(old self) and @worn() >= old @worn()
 
   var heaps = @heaps(), worn = @worn()
   for i in 0..@pieces.size {

@@ -1,5 +1,5 @@
 // One visit to a room: the player's controls, the cat's hold, and the finish.
-import ./cat { Steer }
+import ./cat { Cat, Steer }
 import ./room { Room, tick, ticks_per_second }
 import ./scene { Scene }
 
@@ -54,11 +54,32 @@ pub fn Game.is_slipping(self) -> Bool {
   @hold is :hanging(_) and @scene.is_weak(@scene.grip_on_touch())
 }
 
-pub fn Game.press_jump(edit self) { @jump_wanted_until = @ticks + jump_memory }
+pub fn Game.press_jump(edit self) {
+  claim identical(self, Game { ..old self, jump_wanted_until: @jump_wanted_until })
+
+  @jump_wanted_until = @ticks + jump_memory
+}
 
 // Plays one tick, and returns what happened in it.
 pub fn Game.step(edit self, controls: Controls) -> List<Event> {
-  claim @scene.foam.pieces.size == old @scene.foam.pieces.size
+  spec before = old @scene
+  claim identical(@scene.room, before.room) and @scene.foam.pieces.size == before.foam.pieces.size
+
+  // Foam leaves her only at a radiator.
+  claim @scene.foam.still_wears(before.foam) or is_zapped(before, @scene)
+
+  // She gains charge only by moving on a rug.
+  claim if @scene.charge > before.charge {
+    @scene.stands_on_rug() and @scene.cat.feet.x != before.cat.feet.x
+  }
+
+  // Her charge only leaks away, unless she touches a radiator or has just won.
+  claim @scene.charge >= before.charge - 8 or is_zapped(before, @scene) or @finish != old @finish
+
+  // She wins only on top of the wardrobe, and only once.
+  claim if @finish != old @finish {
+    old @finish is none and before.room.wardrobe.bears(@scene.cat.feet)
+  }
 
   var events = List<Event>()
   is_playing = @finish is none
@@ -91,6 +112,14 @@ pub fn Game.step(edit self, controls: Controls) -> List<Event> {
   events
 }
 
+// She has touched a radiator and lost everything. By then she may have been rounder than at the
+// start of the tick, since she gathers foam first.
+spec fn is_zapped(before: Scene, after: Scene) -> Bool {
+  after.charge == 0
+    and after.foam.worn() == 0
+    and any foam in before.foam.worn()..=before.foam.pieces.size { after.meets_radiator(foam) }
+}
+
 fn jump(edit scene: Scene, edit hold: Hold, now: Int) -> Bool {
   :hanging(balloon) = hold else return scene.jump()
   scene.push_off(balloon)
@@ -99,6 +128,10 @@ fn jump(edit scene: Scene, edit hold: Hold, now: Int) -> Bool {
 }
 
 fn trade_foam(edit scene: Scene, edit events: List<Event>) {
+  claim identical(scene.cat, Cat { ..old scene.cat, radius: scene.cat.radius })
+  claim (scene.charge == old scene.charge and scene.foam.still_wears(old scene.foam))
+    or is_zapped(old scene, scene)
+
   worn = scene.foam.worn()
   scene.stir_foam()
   if scene.foam.worn() > worn { events.push(:gathered_foam) }

@@ -36,6 +36,9 @@ pub fn Ledge.is_under(self, feet: Vector) -> Bool { @spans(feet.x) and @top == f
 pub fn Ledge.width(self) -> F64 { @right - @left }
 pub fn Ledge.middle(self) -> F64 { (@left + @right) / 2.0 }
 
+// For claims, which mustn't share `is_under` with the code.
+pub spec fn Ledge.bears(self, feet: Vector) -> Bool { @left <= feet.x <= @right and feet.y == @top }
+
 pub type FurnitureKind = boxes | dresser | shelf | cat_tree
 pub data Furniture { kind: FurnitureKind, ledge: Ledge }
 

@@ -73,6 +73,10 @@ pub fn Scene.nearest_balloon(self) -> Size? {
 
 pub fn Scene.is_on_rug(self) -> Bool { @cat.is_on_ground and @room.has_rug_at(@cat.feet) }
 
+pub spec fn Scene.stands_on_rug(self) -> Bool {
+  @cat.is_on_ground and any rug in @room.rugs { rug.bears(@cat.feet) }
+}
+
 // Whether a cat who wore this many pieces would touch a radiator, with her feet where they are.
 pub spec fn Scene.meets_radiator(self, foam: Pieces) -> Bool {
   radius = radius_with(foam)
@@ -93,6 +97,9 @@ pub fn Scene.jump(edit self) -> Bool { @cat.jump() }
 
 // A tick of running or flying. Returns true if she bounced.
 pub fn Scene.roam(edit self, steer: Steer) -> Bool {
+  claim @charge >= old @charge - leak_to_air
+  claim if @charge > old @charge { @stands_on_rug() and @cat.feet.x != old @cat.feet.x }
+
   pull = if @cat.is_on_ground { Vector {} } else { @pull_of_balloons() }
   from = @cat.feet.x
   @cat.steer(steer)
