@@ -26,17 +26,19 @@ pub type Pieces = Int where 0 <= it <= most_pieces
 
 // The distance between the edges of two round things, whose radii add up to `reach`.
 pub fn gap_between(a: Vector, b: Vector, reach: F64) -> Gap {
-  claim if is_in_room(a) and is_in_room(b) and reach >= 0.0 {
-    is_rounded_down(result, max(distance(a, b) - reach, 0.0))
-  }
+  claim if reach >= 0.0 { measures(result, a, b, reach) }
 
   prove identical((a - b).length(), distance(a, b))
-  prove if is_in_room(a) and is_in_room(b) { 0.0 <= distance(a, b) <= 1500.0 }
-  prove if is_in_room(a) and is_in_room(b) and reach >= 0.0 { distance(a, b) - reach <= 1500.0 }
+  prove if distance(a, b) <= 1500.0 and reach >= 0.0 { distance(a, b) - reach <= 1500.0 }
   ((a - b).length() - reach).to_int_clamped(0, widest_gap)
 }
 
-pub spec fn is_rounded_down(gap: Int, exact: F64) -> Bool { F64(gap) <= exact < F64(gap + 1) }
+// The gap is the real one, in whole units. No two places in a room are as much as 1,500 apart.
+pub spec fn measures(gap: Int, a: Vector, b: Vector, reach: F64) -> Bool {
+  if distance(a, b) <= 1500.0 { is_rounded_down(gap, max(distance(a, b) - reach, 0.0)) }
+}
+
+spec fn is_rounded_down(gap: Int, exact: F64) -> Bool { F64(gap) <= exact < F64(gap + 1) }
 
 // A force in grams. It's an exact fraction, so that rounding can't hide a small change.
 pub type Attraction { numerator: Int, denominator: Int }
@@ -125,7 +127,17 @@ pub proof fn rounding_keeps_order(a: Attraction, b: Attraction) {
   prove grams * b.denominator < b.numerator
 }
 
-// Nor does rounding ever drop a cat whom the exact force would hold, or hold one whom it wouldn't.
+pub proof fn grams_never_grow(charge: Charge, near: Gap, far: Gap, foam: Pieces) {
+  require near <= far
+  claim Attraction(charge, far, foam).whole_grams() <= Attraction(charge, near, foam).whole_grams()
+
+  if charge > 0 and near < far {
+    weakens_with_distance(charge, near, far, foam)
+    rounding_keeps_order(Attraction(charge, far, foam), Attraction(charge, near, foam))
+  }
+}
+
+// Rounding never drops a cat whom the exact force would hold, or holds one whom it wouldn't.
 pub proof fn rounding_never_decides(grip: Attraction, weight: Size) {
   claim (grip.whole_grams() < weight) == (grip.numerator < weight * grip.denominator)
 }

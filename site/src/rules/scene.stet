@@ -1,5 +1,8 @@
 // Everything in a room that moves, and the static between those things.
-import ./attraction { Attraction, Charge, Gap, Pieces, full_charge, gap_between, weight_with }
+import ./attraction {
+  Attraction, Charge, Gap, Pieces, full_charge, gap_between, grams_never_grow, measures,
+  weight_with,
+}
 import ./balloon { Balloon, balloon_radius }
 import ./cat { Cat, Steer, gravity, radius_with }
 import ./foam { Foam, Fur }
@@ -37,11 +40,30 @@ pub fn Scene.new(room: Room) -> Scene {
   Scene { room, cat: Cat { feet: room.start }, charge: 0, foam: Foam(room.spills), balloons }
 }
 
-pub fn Scene.weight(self) -> Int { weight_with(@foam.worn()) }
+pub fn Scene.weight(self) -> Int {
+  claim result == 4000 + 5 * @foam.worn()
+
+  weight_with(@foam.worn())
+}
 
 // The pull of the nearest balloon in grams, which is the figure that the page displays.
 pub fn Scene.grip(self) -> Int {
+  claim if @nearest_balloon() is some(nearest) {
+    result == @attraction_to(@balloons[nearest]).whole_grams()
+  } else {
+    result == 0
+  }
+
+  // So she never falls while some other balloon would have held her.
+  claim every balloon in @balloons { @attraction_to(balloon).whole_grams() <= result }
+
   nearest = @nearest_balloon() else return 0
+  prove every balloon in @balloons {
+    @attraction_to(balloon).whole_grams() <= @attraction_to(@balloons[nearest]).whole_grams()
+  } by {
+    grams_never_grow(@charge, @gap_to(@balloons[nearest]), @gap_to(balloon), @foam.worn())
+  }
+
   @attraction_to(@balloons[nearest]).whole_grams()
 }
 
@@ -54,6 +76,15 @@ pub fn Scene.could_hold(self) -> Bool { @grip_on_touch() >= @weight() }
 pub fn Scene.is_weak(self, grip: Int) -> Bool { grip * 4 < @weight() * 5 }
 
 pub fn Scene.attraction_to(self, balloon: Balloon) -> Attraction {
+  // It's the law at the real gap. Her paws reach 8 beyond her fur, and a balloon's radius is 40.
+  spec foam = @foam.worn()
+  spec reach = radius_with(foam) + 8.0 + 40.0
+  claim any gap: Gap {
+    measures(gap, @middle_with(foam), balloon.center, reach)
+      and result == Attraction(@charge, gap, foam)
+  }
+
+  prove measures(@gap_to(balloon), @middle_with(foam), balloon.center, reach)
   Attraction(@charge, @gap_to(balloon), @foam.worn())
 }
 
@@ -79,10 +110,11 @@ pub spec fn Scene.stands_on_rug(self) -> Bool {
 
 // Whether a cat who wore this many pieces would touch a radiator, with her feet where they are.
 pub spec fn Scene.meets_radiator(self, foam: Pieces) -> Bool {
-  radius = radius_with(foam)
-  any radiator in @room.radiators {
-    radiator.overlaps(Vector { x: @cat.feet.x, y: @cat.feet.y - radius }, radius)
-  }
+  any radiator in @room.radiators { radiator.overlaps(@middle_with(foam), radius_with(foam)) }
+}
+
+spec fn Scene.middle_with(self, foam: Pieces) -> Vector {
+  Vector { x: @cat.feet.x, y: @cat.feet.y - radius_with(foam) }
 }
 
 pub fn Scene.is_at_radiator(self) -> Bool {
