@@ -40,6 +40,17 @@ pub type Foam { pub readonly pieces: List<Piece> }
   // Every piece is somewhere in the room, either loose or on the cat.
   claim every piece in @pieces { is_accounted_for(piece) }
   claim @pieces.size <= most_pieces
+  claim is_worn_in_order(@pieces)
+
+// The pieces on her fill the innermost places on her fur, and none of them hides another.
+spec fn is_worn_in_order(pieces: [Piece]) -> Bool {
+  every i, piece in pieces {
+    if piece is :worn(order) {
+      order < pieces.count(other => other.is_worn())
+        and every j, other in pieces { i == j or other != piece }
+    }
+  }
+}
 
 pub fn Foam.new(spills: [Spill]) -> Foam {
   require spills.sum(spill => spill.pieces) <= most_pieces
@@ -75,6 +86,9 @@ pub fn Foam.step(edit self, fur: Fur, room: Room) {
 
   var heaps = @heaps(), worn = @worn()
   for i in 0..@pieces.size {
+    invariant worn == @pieces.count(piece => piece.is_worn())
+    invariant is_worn_in_order(@pieces)
+
     (position, velocity) = match @pieces[i] {
       :resting(position) => (position, Vector {})
       :flying(position, velocity) => (position, velocity)

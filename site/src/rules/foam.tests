@@ -1,4 +1,5 @@
 import ./attraction { full_charge, grams_by_hand }
+import ./cat { radius_with }
 import ./room { floor_y, sample_room, ticks_per_second }
 
 fn heap_at(x: F64, pieces: Size) -> Foam { Foam([Spill { foot: Vector(x, floor_y), pieces }]) }
@@ -55,6 +56,11 @@ test "the foam that she wears smothers her pull on the rest" {
   var foam = heap_at(300.0, 49)
   foam.run(fur_at(300.0, 1800), 3)
   expect (foam.worn(), foam.loose()) == (20, 29)
+}
+
+test "each piece that she wears sits inside her ball of foam" {
+  // No room has this many.
+  for order in 0..150 { expect place_on_fur(order).length() < radius_with(order + 1) }
 }
 
 test "foam stays on her when the charge has gone" {
