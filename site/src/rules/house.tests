@@ -1,5 +1,8 @@
+import random
 import ./cat { Steer }
-import ./game { Controls, Game }
+import ./game { Controls, Event, Game }
+import ./heaps { cell_middle }
+import ./referee { place_of, refereed_step }
 import ./room { ticks_per_second }
 
 // The things that a player does, using nothing but the controls.
@@ -13,7 +16,7 @@ type Move =
 
 fn Game.steer_until(edit self, controls: Controls, is_done: fn(Game) -> Bool) {
   for _ in 0..20 * ticks_per_second {
-    _ = @step(controls)
+    _ = refereed_step(edit self, controls)
     if is_done(self) { return }
   }
 }
@@ -31,7 +34,7 @@ fn Game.play(edit self, move: Move) {
       @play(:walk(to))
     }
     :jump(steer) => {
-      if @hold is :hanging(_) { _ = @step(Controls { steer }) }
+      if @hold is :hanging(_) { _ = refereed_step(edit self, Controls { steer }) }
       @press_jump()
       @steer_until(
         Controls { steer },
@@ -44,7 +47,7 @@ fn Game.play(edit self, move: Move) {
     }
     :await_balloon(index, near) =>
       @steer_until(Controls {}, game => (game.scene.balloons[index].center - near).length() < 40.0)
-    :pause(ticks) => for _ in 0..ticks { _ = @step(Controls {}) }
+    :pause(ticks) => for _ in 0..ticks { _ = refereed_step(edit self, Controls {}) }
   }
 }
 
@@ -121,4 +124,58 @@ test "foam that's left in the attic's loft can be fetched down, so she's never s
   }
 
   expect game.scene.cat.feet.y == 440.0 and game.scene.foam.worn() > 30
+}
+
+// A stretch of aimless play.
+data Fidget { controls: Controls, presses_jump: Bool, ticks: u8 }
+
+fn Game.fidget(edit self, fidget: Fidget) -> List<Event> {
+  if fidget.presses_jump { @press_jump() }
+  var events = List<Event>()
+  for _ in 0..=fidget.ticks { events.append(refereed_step(edit self, fidget.controls)) }
+  events
+}
+
+fn random_fidget(edit rng: random.Rng) -> Fidget {
+  controls = Controls { steer: Steer.all[rng.below(3)], is_jump_held: rng.below(6) == 0 }
+  Fidget { controls, presses_jump: rng.below(3) == 0, ticks: u8(rng.below(120)) }
+}
+
+// Aimless play seldom climbs far, so it starts from somewhere along the way to the wardrobe.
+test "no play in any room breaks a rule" (level: Level, progress: u8, fidgets: List<Fidget>) {
+  set_time_limit(120s)
+  moves = route(level)
+  var game = played(level, moves[..progress % (moves.size + 1)])
+  for fidget in fidgets { _ = game.fidget(fidget) }
+  game.expect_foam_to_settle()
+}
+
+fn Game.expect_foam_to_settle(edit self) {
+  @steer_until(Controls {}, game => game.flying_pieces() == 0)
+  expect @flying_pieces() == 0
+  cells = @scene.foam.pieces.filter_map(place_of).map(cell_middle)
+  expect cells.all(cell => cells.count(other => other == cell) == 1)
+}
+
+fn Game.flying_pieces(self) -> Int { @scene.foam.pieces.count(piece => piece is :flying(_, _)) }
+
+test "long play from every stage of every room keeps the rules, and its foam then settles" {
+  set_time_limit(120s)
+  level = Level.all[each(0..Level.all.size)]
+  var stage = Game(level.room()), rng = random.new(level.number()), seen = Set<Event>()
+  for move in route(level) {
+    stage.play(move)
+
+    // It takes a long wait to slip from a balloon.
+    for idle_ticks in [0, 10 * ticks_per_second] {
+      var game = copy stage, events = List<Event>()
+      for _ in 0..idle_ticks { events.append(refereed_step(edit game, Controls {})) }
+      for _ in 0..20 { events.append(game.fidget(random_fidget(edit rng))) }
+      for event in events { seen.add(event) }
+      game.expect_foam_to_settle()
+    }
+  }
+
+  // Otherwise the referee would have had nothing to judge.
+  expect [Event.caught, :slipped, :gathered_foam, :zapped].all(event => seen.has(event))
 }

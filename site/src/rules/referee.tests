@@ -1,0 +1,113 @@
+// Watches a tick, and fails the test if it breaks a rule. It works everything out again from where
+// things are, with its own numbers, so that it shares no mistake with the game.
+import ./foam { Piece }
+import ./game { Controls, Event, Game }
+import ./scene { Scene }
+import ./vector { Vector }
+
+pub fn refereed_step(edit game: Game, controls: Controls) -> List<Event> {
+  before = copy game
+  events = game.step(controls)
+  check_places(before.scene, game.scene)
+  check_hold(before, game, events)
+  check_foam(before.scene, game.scene, events.has(:zapped))
+  check_radiators(before.scene, game.scene, events.has(:zapped))
+  events
+}
+
+fn apart(a: Vector, b: Vector) -> F64 { (a.x - b.x).hypot(a.y - b.y) }
+fn is_inside(point: Vector) -> Bool { 0.0 <= point.x <= 1280.0 and 0.0 <= point.y <= 650.0 }
+fn radius_by_hand(worn: Int) -> F64 { F64(576 + 24 * worn).sqrt() }
+fn middle_of(scene: Scene, worn: Int) -> Vector { Vector(scene.cat.feet.x, scene.cat.feet.y - radius_by_hand(worn)) }
+
+pub fn worn_by_hand(scene: Scene) -> Int { scene.foam.pieces.count(piece => piece is :worn(_)) }
+pub fn weight_by_hand(scene: Scene) -> Int { 4000 + 5 * worn_by_hand(scene) }
+
+pub fn grip_by_hand(scene: Scene) -> Int {
+  worn = worn_by_hand(scene)
+  pulls = scene.balloons.map(balloon => {
+    gap = (apart(middle_of(scene, worn), balloon.center) - radius_by_hand(worn) - 48.0).to_int_clamped(0, 9999)
+    scene.charge * 98_000 / ((70 + gap).pow(2) * (20 + worn))
+  })
+
+  pulls.max() else 0
+}
+
+pub fn place_of(piece: Piece) -> Vector? {
+  match piece {
+    :resting(position) | :flying(position, _) => position
+    :worn(_) => none
+  }
+}
+
+fn check_places(before: Scene, after: Scene) {
+  expect is_inside(middle_of(after, worn_by_hand(after)))
+  expect after.balloons.all(balloon => is_inside(balloon.center))
+
+  // She's too slow to skip over a radiator, which is 76 high.
+  expect apart(before.cat.feet, after.cat.feet) < 38.0
+}
+
+fn check_hold(before: Game, after: Game, events: [Event]) {
+  grip = grip_by_hand(after.scene)
+  expect after.scene.grip() == grip
+  expect (after.hold is :free) == (grip < weight_by_hand(after.scene))
+
+  // While she hangs, she never sinks away from the balloon, whose radius is 40.
+  if before.hold is :hanging(held) and not events.has(:jumped) {
+    worn = worn_by_hand(before.scene)
+    balloon = after.scene.balloons[held].center
+    furthest = max(apart(middle_of(before.scene, worn), balloon), radius_by_hand(worn) + 40.0)
+    expect apart(middle_of(after.scene, worn), balloon) <= furthest + 0.001
+  }
+}
+
+// Whether a loose piece was touching her, once she had moved. A gap is rounded down.
+fn is_in_reach(piece: Piece, before: Scene, after: Scene) -> Bool {
+  worn = worn_by_hand(before)
+  place_of(piece) is some(place) and apart(place, middle_of(after, worn)) < radius_by_hand(worn) + 6.0
+}
+
+// The most that she could have been wearing when a radiator struck.
+fn most_worn(before: Scene, after: Scene) -> Int {
+  worn_by_hand(before) + before.foam.pieces.count(piece => is_in_reach(piece, before, after))
+}
+
+// No piece jumps about: it moves a little, sticks to her when it touches, or falls from her fur.
+fn check_foam(before: Scene, after: Scene, is_zapped: Bool) {
+  for index, piece in after.foam.pieces {
+    was = before.foam.pieces[index]
+    was_on_her = was is :worn(_) or is_in_reach(was, before, after)
+    place = place_of(piece) else {
+      expect was_on_her
+      continue
+    }
+
+    if is_zapped and was_on_her {
+      expect apart(place, after.cat.feet) < 2.0 * radius_by_hand(most_worn(before, after)) + 10.0
+    } else {
+      expect place_of(was) is some(from) and apart(from, place) < 20.0
+    }
+  }
+}
+
+fn touches_radiator(scene: Scene, worn: Int) -> Bool {
+  middle = middle_of(scene, worn)
+  scene.room.radiators.any(radiator => {
+    across = max((middle.x - radiator.foot.x).abs() - 40.0, 0.0)
+    down = max((middle.y - (radiator.foot.y - 38.0)).abs() - 38.0, 0.0)
+    across.hypot(down) <= radius_by_hand(worn)
+  })
+}
+
+fn check_radiators(before: Scene, after: Scene, is_zapped: Bool) {
+  if is_zapped or touches_radiator(after, worn_by_hand(before)) {
+    expect after.charge == 0 and worn_by_hand(after) == 0
+  }
+
+  if is_zapped {
+    expect touches_radiator(after, most_worn(before, after))
+  } else {
+    expect worn_by_hand(after) >= worn_by_hand(before)
+  }
+}
