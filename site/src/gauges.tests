@@ -1,5 +1,8 @@
 import test_tabs { BrowserTab, css, wait }
 import ./player { color_in, figure, hold_key, number, open_game, reach_first_balloon }
+import ./rules/game { Game }
+import ./rules/referee { grip_by_hand, weight_by_hand, worn_by_hand }
+import ./twin { Turn, Twin, first_climb, leap_right }
 
 with test_tabs
 
@@ -77,4 +80,54 @@ test "the radiator empties the charge and the foam together" {
     () => hold_key(tab, "left", 600ms),
   )
   expect (figure(tab, "charge"), figure(tab, "loose")) == ("0%", "24 loose")
+}
+
+fn grams(amount: Int) -> Text {
+  if amount < 1000 { "{amount} g" } else { "{amount / 1000},{(amount % 1000).zero_pad(3)} g" }
+}
+
+fn expect_exact_figures(tab: BrowserTab, game: Game) {
+  (grip, weight, worn) =
+    (grip_by_hand(game.scene), weight_by_hand(game.scene), worn_by_hand(game.scene))
+  on_touch = game.scene.charge * 20 / (20 + worn)
+  loose = game.scene.foam.pieces.size - worn
+  expect tab.texts(css("#grip, #weight, #on-touch, #worn, #loose")) == [
+    grams(grip),
+    grams(weight),
+    "{grams(on_touch)} on a balloon",
+    "{worn} on her",
+    "{loose} loose",
+  ]
+  expect (tab.count(css(".holding")) == 1) == (game.hold is not :free)
+  expect share(tab, ".grip", ".now").is_near(F64(grip) / 12_000.0, 0.001)
+  expect share(tab, ".grip", ".mark").is_near(F64(weight) / 12_000.0, 0.01)
+}
+
+test "every frame shows the very grip that decides her hold, as she runs, hangs, leaps and slips" {
+  set_time_limit(120s)
+  var twin = Twin(:bedroom), holds = List<Text>()
+  twin.play(first_climb + [leap_right, Turn { frames: 60 }], (tab, game) => {
+    expect_exact_figures(tab, game)
+    hold = match game.hold {
+      :free => "free"
+      :hanging(_) => "hanging"
+      :pushing_off(_, _) => "leaping"
+    }
+
+    if holds.last() != hold { holds.push(hold) }
+  })
+
+  expect holds == ["free", "hanging", "leaping", "free", "hanging", "free"]
+}
+
+test "every frame shows the exact figures while she's smothered, and when a radiator clears her" {
+  set_time_limit(120s)
+  var twin = Twin(:landing)
+  twin.play(
+    [Turn { steer: :right, frames: 28 }, Turn { steer: :left, frames: 28 }],
+    expect_exact_figures,
+  )
+  expect figure(twin.tab, "worn") == "47 on her"
+  twin.play([Turn { steer: :right, frames: 40 }], expect_exact_figures)
+  expect figure(twin.tab, "worn") == "0 on her"
 }
