@@ -1,5 +1,5 @@
 // Helpers that play the page, and read it, as a person would.
-import test_tabs { BrowserTab, css, open_tab, wait }
+import test_tabs { BrowserTab, TestColor, css, open_tab, wait }
 
 // The game runs in fixed ticks, so it plays the same with few frames, and is quicker to test.
 pub fn open_game() -> BrowserTab {
@@ -22,10 +22,15 @@ pub fn hold_key(tab: BrowserTab, key: Str, time: Duration) {
   tab.key_up(key)
 }
 
-// The color of a canvas at a place in the room, as it's written in CSS.
-pub fn color_in(tab: BrowserTab, canvas: Str, x: F64, y: F64) -> Text {
+// The color of a canvas at a place in the room.
+pub fn pixel_in(tab: BrowserTab, canvas: Str, x: F64, y: F64) -> TestColor {
   scale = tab.bounding_box(css(canvas)).width / 1280.0
-  color = tab.color_at(css(canvas), x * scale, y * scale)
+  tab.color_at(css(canvas), x * scale, y * scale)
+}
+
+// The same, as it's written in CSS.
+pub fn color_in(tab: BrowserTab, canvas: Str, x: F64, y: F64) -> Text {
+  color = pixel_in(tab, canvas, x, y)
   if color.a == 0 { "clear" } else { "#{color.r.hex(2)}{color.g.hex(2)}{color.b.hex(2)}" }
 }
 

@@ -1,5 +1,12 @@
 import test_tabs { BrowserTab, wait }
-import ./player { choose_room, color_in, hold_key, number, open_game, reach_first_balloon }
+import ./player {
+  choose_room, color_in, hold_key, number, open_game, pixel_in, reach_first_balloon,
+}
+import ./rules/foam { Piece, place_on_fur }
+import ./rules/game { Game }
+import ./rules/referee { place_of }
+import ./rules/vector { Vector }
+import ./twin { Turn, Twin, first_climb, leap_right }
 
 with test_tabs
 
@@ -83,4 +90,99 @@ test "the foam that she wears is drawn on her" {
   tints: List<Text> = ["#ffffff", "#f4f1e6", "#d8f5e0", "#ffe3ea"]
   samples = List.filled_by(12, step => color_in(tab, "#actors", 19.0 + 4.0 * F64(step), 632))
   expect samples.count(color => tints.has(color)) >= 5
+}
+
+// The places where no foam is drawn. Foam is solid and pale, even at its edge or in her glow.
+fn without_foam(tab: BrowserTab, places: [Vector]) -> List<Vector> {
+  places.filter(place => {
+    color = pixel_in(tab, "#actors", place.x, place.y)
+    color.a < 255 or min(color.r, min(color.g, color.b)) < 150
+  })
+}
+
+// She's drawn in front of the loose foam, with her head and tail sticking out.
+fn in_view(game: Game, pieces: [Piece]) -> List<Vector> {
+  cat = game.scene.cat
+  pieces.filter_map(place_of).filter(place => (place - cat.center()).length() > cat.radius + 30.0)
+}
+
+// Looks for each flying piece in each frame, and returns how many it looked for.
+fn watch_foam_fly(edit twin: Twin, turns: [Turn]) -> Int {
+  var sightings = 0
+  twin.play(turns, (tab, game) => {
+    places = in_view(game, game.scene.foam.pieces.filter(piece => piece is :flying(_, _)))
+    expect without_foam(tab, places) == []
+    sightings += places.size
+  })
+
+  sightings
+}
+
+// Looks for the pieces on a cat who is upright. `is_shown` picks them by their place when she faces
+// right, and leaves out those that her head or tail hides.
+fn expect_coat(twin: Twin, is_shown: fn(Vector) -> Bool) {
+  cat = twin.game.scene.cat
+  offsets = List.filled_by(twin.game.scene.foam.worn(), place_on_fur).filter(is_shown)
+  places = offsets.map(offset => cat.center() + Vector(offset.x * cat.facing, offset.y))
+  expect places.size >= 3 and without_foam(twin.tab, places) == []
+}
+
+test "foam is drawn where it is: in a heap, flying to her, on her, falling, and in the pile" {
+  set_time_limit(180s)
+  var twin = Twin(:attic)
+  expect without_foam(twin.tab, in_view(twin.game, twin.game.scene.foam.pieces)) == []
+
+  sweep = [
+    Turn { steer: :right, frames: 12 },
+    Turn { steer: :left, frames: 36 },
+    Turn { frames: 8 },
+  ]
+  expect watch_foam_fly(edit twin, sweep) >= 50
+  expect twin.game.scene.foam.worn() > 38
+  expect_coat(twin, offset => offset.x < 0.0 or offset.y > 10.0)
+
+  // She runs on through the radiator, and leaves the foam falling behind her.
+  expect watch_foam_fly(edit twin, [Turn { steer: :right, frames: 64 }]) >= 100
+  expect twin.game.scene.foam.worn() == 0
+  expect without_foam(twin.tab, in_view(twin.game, twin.game.scene.foam.pieces)) == []
+}
+
+// Whether the tints that only foam has can all be seen on her, whichever way up she is.
+fn shows_her_foam(twin: Twin) -> Bool {
+  middle = twin.game.scene.cat.center()
+  var unseen: List<Text> = ["#f4f1e6", "#d8f5e0", "#ffe3ea"]
+  for x in -24..=24 by 4 {
+    for y in -24..=40 by 4 {
+      color = color_in(twin.tab, "#actors", middle.x + F64(x), middle.y + F64(y))
+      unseen.retain(tint => tint != color)
+      if unseen.is_empty() { return true }
+    }
+  }
+
+  false
+}
+
+test "she and her foam are drawn where she is as she climbs, hangs and sleeps" {
+  set_time_limit(180s)
+  var twin = Twin(:bedroom)
+  twin.play(first_climb, expect_cat)
+  expect twin.game.hold is :hanging(_) and shows_her_foam(twin)
+  twin.play([leap_right, leap_right, Turn { frames: 20 }], expect_cat)
+  expect twin.game.finish is not none and twin.game.scene.cat.velocity.x == 0.0
+  expect_coat(twin, offset => offset.x < 0.0 and offset.y < 2.0)
+}
+
+fn expect_cat(tab: BrowserTab, game: Game) {
+  middle = game.scene.cat.center()
+  expect pixel_in(tab, "#actors", middle.x, middle.y).a == 255
+}
+
+test "a balloon in a draft is drawn where it pulls from" {
+  var twin = Twin(:nursery)
+  twin.play([Turn { frames: 30 }], (tab, game) => {
+    center = game.scene.balloons[1].center
+    expect color_in(tab, "#actors", center.x, center.y) == "#f8d359"
+  })
+
+  expect twin.game.scene.balloons[1].center.x > 500.0
 }

@@ -46,8 +46,11 @@ pub fn Twin.play(edit self, turns: [Turn], check: fn(BrowserTab, Game)) {
 
 // In the bedroom, she charges up and jumps to the first balloon.
 pub const first_climb: List<Turn> = [
-  Turn { steer: :right, frames: 14 }, Turn { steer: :left, frames: 20 }, Turn { steer: :right, frames: 30 },
-  Turn { frames: 4 }, Turn { frames: 16, jumps: true },
+  Turn { steer: :right, frames: 14 },
+  Turn { steer: :left, frames: 20 },
+  Turn { steer: :right, frames: 30 },
+  Turn { frames: 4 },
+  Turn { frames: 16, jumps: true },
 ]
 
 pub const leap_right = Turn { steer: :right, frames: 20, jumps: true }

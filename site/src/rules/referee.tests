@@ -18,7 +18,10 @@ pub fn refereed_step(edit game: Game, controls: Controls) -> List<Event> {
 fn apart(a: Vector, b: Vector) -> F64 { (a.x - b.x).hypot(a.y - b.y) }
 fn is_inside(point: Vector) -> Bool { 0.0 <= point.x <= 1280.0 and 0.0 <= point.y <= 650.0 }
 fn radius_by_hand(worn: Int) -> F64 { F64(576 + 24 * worn).sqrt() }
-fn middle_of(scene: Scene, worn: Int) -> Vector { Vector(scene.cat.feet.x, scene.cat.feet.y - radius_by_hand(worn)) }
+
+fn middle_of(scene: Scene, worn: Int) -> Vector {
+  Vector(scene.cat.feet.x, scene.cat.feet.y - radius_by_hand(worn))
+}
 
 pub fn worn_by_hand(scene: Scene) -> Int { scene.foam.pieces.count(piece => piece is :worn(_)) }
 pub fn weight_by_hand(scene: Scene) -> Int { 4000 + 5 * worn_by_hand(scene) }
@@ -26,7 +29,9 @@ pub fn weight_by_hand(scene: Scene) -> Int { 4000 + 5 * worn_by_hand(scene) }
 pub fn grip_by_hand(scene: Scene) -> Int {
   worn = worn_by_hand(scene)
   pulls = scene.balloons.map(balloon => {
-    gap = (apart(middle_of(scene, worn), balloon.center) - radius_by_hand(worn) - 48.0).to_int_clamped(0, 9999)
+    gap = (
+      apart(middle_of(scene, worn), balloon.center) - radius_by_hand(worn) - 48.0
+    ).to_int_clamped(0, 9999)
     scene.charge * 98_000 / ((70 + gap).pow(2) * (20 + worn))
   })
 
@@ -65,7 +70,8 @@ fn check_hold(before: Game, after: Game, events: [Event]) {
 // Whether a loose piece was touching her, once she had moved. A gap is rounded down.
 fn is_in_reach(piece: Piece, before: Scene, after: Scene) -> Bool {
   worn = worn_by_hand(before)
-  place_of(piece) is some(place) and apart(place, middle_of(after, worn)) < radius_by_hand(worn) + 6.0
+  place_of(piece) is some(place)
+    and apart(place, middle_of(after, worn)) < radius_by_hand(worn) + 6.0
 }
 
 // The most that she could have been wearing when a radiator struck.
