@@ -91,8 +91,8 @@ pub proof fn weakens_across_the_room(
     is_weaker(Attraction(charge, far_gap, foam), Attraction(charge, near_gap, foam))
   }
 
-  prove 0.0 <= distance(cat, near) <= 1500.0
-  prove 0.0 <= distance(cat, far) <= 1500.0
+  // Both are within the room's diagonal, so both gaps are real ones.
+  prove 0.0 <= distance(cat, near) <= 1500.0 and 0.0 <= distance(cat, far) <= 1500.0
   gaps_keep_order(distance(cat, near), distance(cat, far), reach, near_gap, far_gap)
   if charge > 0 and near_gap < far_gap { weakens_with_distance(charge, near_gap, far_gap, foam) }
 }
@@ -122,8 +122,9 @@ pub proof fn rounding_keeps_order(a: Attraction, b: Attraction) {
   claim a.whole_grams() <= b.whole_grams()
 
   grams = a.whole_grams()
-  prove grams * a.denominator <= a.numerator
   prove grams * a.denominator * b.denominator <= a.numerator * b.denominator
+
+  // So `b` is worth at least that many grams too.
   prove grams * b.denominator < b.numerator
 }
 
@@ -131,10 +132,7 @@ pub proof fn grams_never_grow(charge: Charge, near: Gap, far: Gap, foam: Pieces)
   require near <= far
   claim Attraction(charge, far, foam).whole_grams() <= Attraction(charge, near, foam).whole_grams()
 
-  if charge > 0 and near < far {
-    weakens_with_distance(charge, near, far, foam)
-    rounding_keeps_order(Attraction(charge, far, foam), Attraction(charge, near, foam))
-  }
+  if charge > 0 and near < far { weakens_with_distance(charge, near, far, foam) }
 }
 
 // Rounding never drops a cat whom the exact force would hold, or holds one whom it wouldn't.

@@ -84,7 +84,6 @@ pub fn Scene.attraction_to(self, balloon: Balloon) -> Attraction {
       and result == Attraction(@charge, gap, foam)
   }
 
-  prove measures(@gap_to(balloon), @middle_with(foam), balloon.center, reach)
   Attraction(@charge, @gap_to(balloon), @foam.worn())
 }
 

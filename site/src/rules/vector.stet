@@ -48,6 +48,4 @@ pub proof fn nearer_on_both_axes(from: Vector, near: Vector, far: Vector) {
 proof fn nearer_on_one_axis(from: F64, near: F64, far: F64) {
   require from.abs() <= 2000.0 and far.abs() <= 2000.0 and is_on_the_way(from, near, far)
   claim 0.0 <= (from - near) * (from - near) <= (from - far) * (from - far) <= 1e8
-
-  prove is_on_the_way(0.0, from - near, from - far)
 }
