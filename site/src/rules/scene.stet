@@ -184,6 +184,7 @@ pub fn Scene.stir_foam(edit self) {
 
 // Drops her charge and her foam together.
 pub fn Scene.discharge(edit self) {
+  proved require @meets_radiator(@foam.worn())
   claim @charge == 0 and @foam.worn() == 0
 
   @charge = 0
