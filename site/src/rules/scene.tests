@@ -48,6 +48,16 @@ test "her grip is the pull of the nearest balloon" {
   expect scene_with([], 8000).grip() == 0
 }
 
+test "one more piece of foam never gives her a hold that she didn't have" {
+  // With 36 pieces on, her paws are just short of this balloon.
+  (thinner, rounder) = (
+    scene_with([Vector(100.0, 525.0)], full_charge, worn: 36),
+    scene_with([Vector(100.0, 525.0)], full_charge, worn: 37),
+  )
+  expect thinner.grip() < thinner.weight()
+  expect rounder.grip() < thinner.grip()
+}
+
 test "a round cat meets a radiator sooner than a clean one" {
   // Its left side is at 600, and 30 pieces take her radius from 24 to 36.
   (worn, first_touch) = each((0, 576.0), (30, 564.0))
