@@ -60,7 +60,7 @@ pub fn Attraction.grams(self) -> F64 { F64(@numerator) / F64(@denominator) }
 // The cat's weight in grams, with this many pieces of foam on her.
 pub fn weight_with(foam: Pieces) -> Int { cat_grams + piece_grams * foam }
 
-spec fn is_weaker(a: Attraction, b: Attraction) -> Bool {
+pub spec fn is_weaker(a: Attraction, b: Attraction) -> Bool {
   a.numerator * b.denominator < b.numerator * a.denominator
 }
 

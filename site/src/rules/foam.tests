@@ -11,6 +11,10 @@ pub fn coat_of(pieces: Size) -> Foam {
   Foam { pieces: List.filled_by(pieces, order => :worn(order)) }
 }
 
+pub fn coat_and_flying_piece(worn: Size, place: Vector) -> Foam {
+  Foam { pieces: coat_of(worn).pieces + [Piece.flying(place, Vector {})] }
+}
+
 fn Foam.run(edit self, fur: Fur, seconds: Int) {
   room = sample_room()
   for _ in 0..seconds * ticks_per_second { @step(fur, room) }
@@ -41,8 +45,7 @@ test "a piece in the air is pulled by the law, at every distance across the room
   (worn, room) = (each(0, 30), sample_room())
   fur = Fur { center: Vector(30.0, 100.0), radius: 24.0, charge: 9000 }
   for gap in 1..1200 {
-    var foam = coat_of(worn)
-    foam.pieces.push(:flying(Vector(59.5 + F64(gap), 100.0), Vector {}))
+    var foam = coat_and_flying_piece(worn, Vector(59.5 + F64(gap), 100.0))
     foam.step(fur, room)
 
     // Each gram speeds a piece up by one unit in a second.

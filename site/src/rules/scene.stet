@@ -1,7 +1,7 @@
 // Everything in a room that moves, and the static between those things.
 import ./attraction {
-  Attraction, Charge, Gap, Pieces, full_charge, gap_between, grams_never_grow, measures,
-  weight_with,
+  Attraction, Charge, Gap, Pieces, full_charge, gap_between, grams_never_grow, is_weaker, measures,
+  rounding_keeps_order, weakens_with_foam, weight_with,
 }
 import ./balloon { Balloon, balloon_radius }
 import ./cat { Cat, Steer, gravity, radius_with }
@@ -196,4 +196,22 @@ pub fn Scene.discharge(edit self) {
 pub fn Scene.relax(edit self) {
   @charge = 0
   @cat.velocity = Vector {}
+}
+
+// With nothing else changed, more foam weakens every balloon's pull, though it makes her rounder.
+pub proof fn foam_never_helps(thinner: Scene, rounder: Scene, balloon: Balloon) {
+  require identical(thinner.cat.feet, rounder.cat.feet) and thinner.charge == rounder.charge
+  require thinner.charge > 0 and thinner.foam.worn() < rounder.foam.worn()
+
+  spec before = thinner.attraction_to(balloon)
+  spec after = rounder.attraction_to(balloon)
+  claim is_weaker(after, before) and after.whole_grams() <= before.whole_grams()
+
+  weakens_with_foam(
+    thinner.charge,
+    thinner.gap_to(balloon),
+    thinner.foam.worn(),
+    rounder.foam.worn(),
+  )
+  rounding_keeps_order(after, before)
 }

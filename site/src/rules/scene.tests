@@ -1,5 +1,5 @@
 import ./attraction { grams_by_hand }
-import ./foam { coat_of }
+import ./foam { coat_and_flying_piece, coat_of }
 import ./room { Mooring, Spill, floor_y, sample_room }
 
 fn scene_with(balloons: [Vector], charge: Charge, worn: Size = 0) -> Scene {
@@ -56,6 +56,44 @@ test "one more piece of foam never gives her a hold that she didn't have" {
   )
   expect thinner.grip() < thinner.weight()
   expect rounder.grip() < thinner.grip()
+}
+
+// A cat in the air, with a balloon and a flying piece of foam both at `place`.
+fn aloft(feet: Vector, place: Vector, worn: Size) -> Scene {
+  bare = scene_with([place], 9000, worn: worn + 1)
+  Scene {
+    ..bare,
+    cat: Cat { feet, radius: radius_with(worn), is_on_ground: false },
+    foam: coat_and_flying_piece(worn, place),
+  }
+}
+
+// These two are measured by how the tick's movement differs from a plain fall.
+fn pull_on_her(take scene: Scene) -> F64 {
+  scene.run(:straight, 1)
+  (scene.cat.velocity * (120.0 / 1500.0) - Vector(0.0, 1.0)).length() * F64(scene.weight())
+}
+
+fn pull_on_piece(take scene: Scene) -> F64? {
+  scene.stir_foam()
+  some(:flying(_, velocity)) = scene.foam.pieces.last() else return none
+  (velocity * 120.0 - Vector(0.0, 900.0)).length()
+}
+
+test "wherever things are, each piece on her weakens every pull" (across: i8, down: i8) {
+  // The halves keep it off the one point from which a pull has no direction.
+  feet = Vector(300.0, 400.0)
+  place = feet + Vector(F64(across) * 2.0 + 0.5, F64(down) * 1.5 - 60.5)
+  for worn in 0..100 {
+    (thinner, rounder) = (aloft(feet, place, worn), aloft(feet, place, worn + 1))
+    expect rounder.grip() <= thinner.grip()
+    expect pull_on_her(rounder) < pull_on_her(thinner)
+
+    // A piece that's touching her just sticks.
+    if pull_on_piece(rounder) is some(weaker) {
+      expect pull_on_piece(thinner) is some(stronger) and weaker < stronger
+    }
+  }
 }
 
 test "a round cat meets a radiator sooner than a clean one" {
