@@ -134,7 +134,7 @@ test "foam is drawn where it is: in a heap, flying to her, on her, falling, and 
 
   sweep = [
     Turn { steer: :right, frames: 12 },
-    Turn { steer: :left, frames: 36 },
+    Turn { steer: :left, frames: 40 },
     Turn { frames: 8 },
   ]
   expect watch_foam_fly(edit twin, sweep) >= 50
@@ -142,7 +142,7 @@ test "foam is drawn where it is: in a heap, flying to her, on her, falling, and 
   expect_coat(twin, offset => offset.x < 0.0 or offset.y > 10.0)
 
   // She runs on through the radiator, and leaves the foam falling behind her.
-  expect watch_foam_fly(edit twin, [Turn { steer: :right, frames: 64 }]) >= 100
+  expect watch_foam_fly(edit twin, [Turn { steer: :right, frames: 68 }]) >= 100
   expect twin.game.scene.foam.worn() == 0
   expect without_foam(twin.tab, in_view(twin.game, twin.game.scene.foam.pieces)) == []
 }

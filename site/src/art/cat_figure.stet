@@ -1,6 +1,8 @@
-// The cat. She's drawn about her middle, facing right, and mirrored when she faces left.
+// The cat. She's drawn about her middle, or the belly that she hangs by, facing right. She's
+// mirrored when she faces left.
 import math { pi, tau }
 import ../rules/attraction { full_charge }
+import ../rules/cat { clean_radius }
 import ../rules/game { Game }
 import ../rules/vector { Vector }
 import ./foam_pieces { draw_worn_foam }
@@ -22,10 +24,10 @@ pub fn draw_cat(pen: Pen, game: Game) {
   frizz = F64(game.scene.charge) / F64(full_charge)
   look = Look { mood: mood_of(game), frizz, seconds: game.seconds() }
   pen.glow(cat.center(), cat.radius + 60.0, "139 233 255", 0.5 * frizz)
-  pen.at(cat.center(), () => {
+  pen.at(if game.hold is :hanging(_) { cat.belly() } else { cat.center() }, () => {
     if look.mood == :asleep { draw_snores(pen, look.seconds) }
     if game.hold is :hanging(held) {
-      up = game.scene.balloons[held].center - cat.center()
+      up = game.scene.balloons[held].center - cat.belly()
       pen.rotate(up.y.atan2(up.x) + pi / 2.0)
       pen.scale(cat.facing, 1)
       draw_hanging(pen, game, look)
@@ -81,7 +83,7 @@ fn draw_hanging(pen: Pen, game: Game, look: Look) {
   })
 
   for side in [-1.0, 1.0] {
-    draw_leg(pen, Vector(side * 13.0, 6), Vector(side * 21.0, -radius - 9.0), ginger)
+    draw_leg(pen, Vector(side * 13.0, 6), Vector(side * 21.0, -clean_radius - 9.0), ginger)
   }
 
   pen.at(Vector(1, -5), () => draw_head(pen, look))

@@ -4,6 +4,7 @@ import ./room { Room, feet_kept_in_room, tick }
 import ./vector { Vector }
 
 pub const gravity = 1500.0
+pub const clean_radius = 24.0
 
 const running_speed = 330.0
 const ground_acceleration = 2400.0
@@ -30,7 +31,7 @@ pub table Steer | sign: F64 {
 pub fn radius_with(foam: Pieces) -> F64 {
   claim 24.0 <= result <= 160.0
 
-  (24.0 * 24.0 + 24.0 * F64(foam)).sqrt()
+  (clean_radius * clean_radius + 24.0 * F64(foam)).sqrt()
 }
 
 // The share of her speed that she keeps when she hits something.
@@ -46,6 +47,10 @@ pub data Cat {
 }
 
 pub fn Cat.center(self) -> Vector { @feet - Vector(0.0, @radius) }
+
+// Static acts from here, which is her middle when she's clean. Foam doesn't move it, or a piece
+// that made her rounder could gain her more in distance than it smothered.
+pub fn Cat.belly(self) -> Vector { @feet - Vector(0.0, clean_radius) }
 
 pub fn Cat.steer(edit self, steer: Steer) {
   if steer != :straight { @facing = steer.sign }
@@ -108,14 +113,14 @@ fn Cat.move_between_walls(edit self, bounciness: F64) {
   if wanted.y < @feet.y { @velocity.y = @velocity.y.abs() * bounciness }
 }
 
-// Swings her toward the place that's `length` below `pivot`. She never swings further out than
-// that, or than she already is, so a hard landing can't tear her off a balloon.
+// Swings her belly toward the place that's `length` below `pivot`. She never swings further out
+// than that, or than she already is, so a hard landing can't tear her off a balloon.
 pub fn Cat.swing_under(edit self, pivot: Vector, length: F64, steer: Steer) {
   if steer != :straight { @facing = steer.sign }
-  offset = @center() - pivot
+  offset = @belly() - pivot
   stretch = Vector(steer.sign * 0.4, 1.0).resized(length) - offset
   @launch(@velocity + (stretch * swing_stiffness - @velocity * swing_damping) * tick)
 
   swung = (offset + @velocity * tick).at_most(max(offset.length() - reeling_speed * tick, length))
-  @feet = feet_kept_in_room(pivot + swung + Vector(0.0, @radius), @radius)
+  @feet = feet_kept_in_room(pivot + swung + Vector(0.0, clean_radius), @radius)
 }

@@ -1,6 +1,7 @@
 // The packing foam, and how it flies to a charged cat.
 import math { pi }
 import ./attraction { Attraction, Charge, Pieces, gap_between, most_pieces }
+import ./cat { clean_radius }
 import ./heaps { Heaps, cell_middle, cell_size, place_in_heap }
 import ./room { Room, Spill, is_in_room, kept_in_room, tick }
 import ./vector { Vector }
@@ -33,8 +34,8 @@ spec fn is_accounted_for(piece: Piece) -> Bool {
   }
 }
 
-// The cat, as the foam feels her.
-pub data Fur { center: Vector, radius: F64, charge: Charge }
+// The cat, as the foam feels her. It's drawn to her belly, and sticks to the outside of her ball.
+pub data Fur { belly: Vector, center: Vector, radius: F64, charge: Charge }
 
 pub type Foam { pub readonly pieces: List<Piece> }
   // Every piece is somewhere in the room, either loose or on the cat.
@@ -95,10 +96,10 @@ pub fn Foam.step(edit self, fur: Fur, room: Room) {
       :worn(_) => continue
     }
 
-    gap = gap_between(fur.center, position, fur.radius + piece_radius)
+    gap = gap_between(fur.belly, position, clean_radius + piece_radius)
     lift = Attraction(fur.charge, gap, worn).grams() / lifting_grams
-    pull = (fur.center - position).resized(lift * piece_gravity)
-    if lift > 1.0 and gap == 0 {
+    pull = (fur.belly - position).resized(lift * piece_gravity)
+    if lift > 1.0 and gap_between(fur.center, position, fur.radius + piece_radius) == 0 {
       @pieces[i] = :worn(worn)
       worn += 1
     } else if lift > 1.0 or velocity.y < 0.0 {

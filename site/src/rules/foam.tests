@@ -4,7 +4,9 @@ import ./room { floor_y, sample_room, ticks_per_second }
 
 fn heap_at(x: F64, pieces: Size) -> Foam { Foam([Spill { foot: Vector(x, floor_y), pieces }]) }
 
-fn fur_at(x: F64, charge: Charge) -> Fur { Fur { center: Vector(x, 626.0), radius: 24.0, charge } }
+fn fur_at(x: F64, charge: Charge, y: F64 = 626.0) -> Fur {
+  Fur { belly: Vector(x, y), center: Vector(x, y), radius: 24.0, charge }
+}
 
 // Foam that a cat is already wearing.
 pub fn coat_of(pieces: Size) -> Foam {
@@ -43,7 +45,7 @@ test "foam flies to a charged cat nearby" {
 
 test "a piece in the air is pulled by the law, at every distance across the room" {
   (worn, room) = (each(0, 30), sample_room())
-  fur = Fur { center: Vector(30.0, 100.0), radius: 24.0, charge: 9000 }
+  fur = fur_at(30.0, 9000, y: 100.0)
   for gap in 1..1200 {
     var foam = coat_and_flying_piece(worn, Vector(59.5 + F64(gap), 100.0))
     foam.step(fur, room)

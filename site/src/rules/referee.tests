@@ -23,15 +23,15 @@ fn middle_of(scene: Scene, worn: Int) -> Vector {
   Vector(scene.cat.feet.x, scene.cat.feet.y - radius_by_hand(worn))
 }
 
+fn belly_of(scene: Scene) -> Vector { middle_of(scene, 0) }
+
 pub fn worn_by_hand(scene: Scene) -> Int { scene.foam.pieces.count(piece => piece is :worn(_)) }
 pub fn weight_by_hand(scene: Scene) -> Int { 4000 + 5 * worn_by_hand(scene) }
 
 pub fn grip_by_hand(scene: Scene) -> Int {
   worn = worn_by_hand(scene)
   pulls = scene.balloons.map(balloon => {
-    gap = (
-      apart(middle_of(scene, worn), balloon.center) - radius_by_hand(worn) - 48.0
-    ).to_int_clamped(0, 9999)
+    gap = (apart(belly_of(scene), balloon.center) - 72.0).to_int_clamped(0, 9999)
     scene.charge * 98_000 / ((70 + gap).pow(2) * (20 + worn))
   })
 
@@ -60,10 +60,9 @@ fn check_hold(before: Game, after: Game, events: [Event]) {
 
   // While she hangs, she never sinks away from the balloon, whose radius is 40.
   if before.hold is :hanging(held) and not events.has(:jumped) {
-    worn = worn_by_hand(before.scene)
     balloon = after.scene.balloons[held].center
-    furthest = max(apart(middle_of(before.scene, worn), balloon), radius_by_hand(worn) + 40.0)
-    expect apart(middle_of(after.scene, worn), balloon) <= furthest + 0.001
+    furthest = max(apart(belly_of(before.scene), balloon), 24.0 + 40.0)
+    expect apart(belly_of(after.scene), balloon) <= furthest + 0.001
   }
 }
 

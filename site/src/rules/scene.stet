@@ -4,7 +4,7 @@ import ./attraction {
   rounding_keeps_order, weakens_with_foam, weight_with,
 }
 import ./balloon { Balloon, balloon_radius }
-import ./cat { Cat, Steer, gravity, radius_with }
+import ./cat { Cat, Steer, clean_radius, gravity, radius_with }
 import ./foam { Foam, Fur }
 import ./room { Room, is_in_room }
 import ./vector { Vector }
@@ -76,19 +76,19 @@ pub fn Scene.could_hold(self) -> Bool { @grip_on_touch() >= @weight() }
 pub fn Scene.is_weak(self, grip: Int) -> Bool { grip * 4 < @weight() * 5 }
 
 pub fn Scene.attraction_to(self, balloon: Balloon) -> Attraction {
-  // It's the law at the real gap. Her paws reach 8 beyond her fur, and a balloon's radius is 40.
-  spec foam = @foam.worn()
-  spec reach = radius_with(foam) + 8.0 + 40.0
+  // It's the law at the real gap from her fur, which is 24 from her belly whatever she wears. Her
+  // paws reach 8 beyond that, and a balloon's radius is 40.
+  spec belly = Vector { x: @cat.feet.x, y: @cat.feet.y - 24.0 }
   claim any gap: Gap {
-    measures(gap, @middle_with(foam), balloon.center, reach)
-      and result == Attraction(@charge, gap, foam)
+    measures(gap, belly, balloon.center, 24.0 + 8.0 + 40.0)
+      and result == Attraction(@charge, gap, @foam.worn())
   }
 
   Attraction(@charge, @gap_to(balloon), @foam.worn())
 }
 
 fn Scene.gap_to(self, balloon: Balloon) -> Gap {
-  gap_between(@cat.center(), balloon.center, @cat.radius + paw_reach + balloon_radius)
+  gap_between(@cat.belly(), balloon.center, clean_radius + paw_reach + balloon_radius)
 }
 
 pub fn Scene.nearest_balloon(self) -> Size? {
@@ -144,7 +144,7 @@ pub fn Scene.roam(edit self, steer: Steer) -> Bool {
 fn Scene.pull_of_balloons(self) -> Vector {
   var force = Vector {}
   for balloon in @balloons {
-    force += (balloon.center - @cat.center()).resized(@attraction_to(balloon).grams())
+    force += (balloon.center - @cat.belly()).resized(@attraction_to(balloon).grams())
   }
 
   force * (gravity / F64(@weight()))
@@ -153,7 +153,7 @@ fn Scene.pull_of_balloons(self) -> Vector {
 // A tick of hanging from a balloon, which takes up some of whatever speed she loses.
 pub fn Scene.hang(edit self, held: Size, steer: Steer) {
   velocity = @cat.velocity
-  @cat.swing_under(@balloons[held].center, balloon_radius + @cat.radius, steer)
+  @cat.swing_under(@balloons[held].center, balloon_radius + clean_radius, steer)
   @balloons[held].velocity += (velocity - @cat.velocity) * 0.2
   @charge = max(@charge - leak_to_balloon, 0)
 }
@@ -178,7 +178,8 @@ pub fn Scene.float_balloons(edit self, seconds: F64, held: Size?, steer: Steer) 
 }
 
 pub fn Scene.stir_foam(edit self) {
-  @foam.step(Fur { center: @cat.center(), radius: @cat.radius, charge: @charge }, @room)
+  fur = Fur { belly: @cat.belly(), center: @cat.center(), radius: @cat.radius, charge: @charge }
+  @foam.step(fur, @room)
   @cat.radius = radius_with(@foam.worn())
 }
 

@@ -49,7 +49,7 @@ test "her grip is the pull of the nearest balloon" {
 }
 
 test "one more piece of foam never gives her a hold that she didn't have" {
-  // With 36 pieces on, her paws are just short of this balloon.
+  // With 36 pieces on, her ball of foam is just short of this balloon.
   (thinner, rounder) = (
     scene_with([Vector(100.0, 525.0)], full_charge, worn: 36),
     scene_with([Vector(100.0, 525.0)], full_charge, worn: 37),
@@ -89,9 +89,9 @@ test "wherever things are, each piece on her weakens every pull" (across: i8, do
     expect rounder.grip() <= thinner.grip()
     expect pull_on_her(rounder) < pull_on_her(thinner)
 
-    // A piece that's touching her just sticks.
-    if pull_on_piece(rounder) is some(weaker) {
-      expect pull_on_piece(thinner) is some(stronger) and weaker < stronger
+    // A piece that has stuck to her has no pull to measure.
+    if pull_on_piece(thinner) is some(stronger) and pull_on_piece(rounder) is some(weaker) {
+      expect weaker < stronger
     }
   }
 }
@@ -124,13 +124,12 @@ test "charge bends a jump toward a balloon, and bends it less from further off" 
 }
 
 test "every balloon pulls her by the law, at every distance across the room" {
-  // Her middle is at 100, 200, so one balloon is level with her and the other straight above.
+  // Her belly is at 100, 200, so one balloon is level with her and the other straight above.
   (worn, radius, weight) = each((0, 24.0, 4000.0), (30, 36.0, 4150.0))
-  above = Vector(100.0, 200.0 - radius - 48.0 - 70.5)
+  above = Vector(100.0, 200.0 - 72.0 - 70.5)
   for gap in 0..1090 {
-    var scene =
-      scene_with([Vector(100.0 + radius + 48.5 + F64(gap), 200.0), above], 9000, worn: worn)
-    scene.cat = Cat { feet: Vector(100.0, 200.0 + radius), radius, is_on_ground: false }
+    var scene = scene_with([Vector(100.0 + 72.5 + F64(gap), 200.0), above], 9000, worn: worn)
+    scene.cat = Cat { feet: Vector(100.0, 224.0), radius, is_on_ground: false }
     scene.run(:straight, 1)
 
     // A pull that equals her weight is worth one gravity.
