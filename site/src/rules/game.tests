@@ -59,6 +59,14 @@ test "a leap keeps its hold until the distance breaks it, and isn't a slip" {
   expect game.hold == :free
 }
 
+test "left and jump, pressed together, leap to the left" {
+  var game = hanging_game(0)
+  _ = game.wait(30, controls: Controls { steer: :right })
+  game.press_jump()
+  expect game.wait(1, controls: Controls { steer: :left }) == [:jumped]
+  expect game.scene.cat.velocity.x < 0.0
+}
+
 test "keeping jump held doesn't throw her off a balloon" {
   var game = hanging_game(0)
   expect game.wait(120, controls: Controls { is_jump_held: true }) == []
