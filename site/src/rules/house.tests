@@ -34,7 +34,6 @@ fn Game.play(edit self, move: Move) {
       @play(:walk(to))
     }
     :jump(steer) => {
-      if @hold is :hanging(_) { _ = refereed_step(edit self, Controls { steer }) }
       @press_jump()
       @steer_until(
         Controls { steer },

@@ -9,6 +9,7 @@ pub fn refereed_step(edit game: Game, controls: Controls) -> List<Event> {
   before = copy game
   events = game.step(controls)
   check_places(before.scene, game.scene)
+  check_steering(before, game, controls, events)
   check_hold(before, game, events)
   check_foam(before.scene, game.scene, events.has(:zapped))
   check_radiators(before.scene, game.scene, events.has(:zapped))
@@ -51,6 +52,21 @@ fn check_places(before: Scene, after: Scene) {
 
   // She's too slow to skip over a radiator, which is 76 high.
   expect apart(before.cat.feet, after.cat.feet) < 38.0
+}
+
+// She faces the way that she was last steered, this tick included, and that's the way she leaps.
+fn check_steering(before: Game, after: Game, controls: Controls, events: [Event]) {
+  if before.finish is not none { return }
+  way = match controls.steer {
+    :left => -1.0
+    :right => 1.0
+    :straight => before.scene.cat.facing
+  }
+
+  expect after.scene.cat.facing == way
+  if before.hold is :hanging(_) and events.has(:jumped) {
+    expect after.scene.cat.velocity.x * way > 0.0
+  }
 }
 
 fn check_hold(before: Game, after: Game, events: [Event]) {
