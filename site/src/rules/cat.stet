@@ -52,8 +52,12 @@ pub fn Cat.center(self) -> Vector { @feet - Vector(0.0, @radius) }
 // that made her rounder could gain her more in distance than it smothered.
 pub fn Cat.belly(self) -> Vector { @feet - Vector(0.0, clean_radius) }
 
-pub fn Cat.steer(edit self, steer: Steer) {
+fn Cat.face(edit self, steer: Steer) {
   if steer != :straight { @facing = steer.sign }
+}
+
+pub fn Cat.steer(edit self, steer: Steer) {
+  @face(steer)
 
   // In the air she keeps any extra speed, and brakes gently, so that static can bend her path.
   if not @is_on_ground and @velocity.x * steer.sign > running_speed { return }
@@ -74,9 +78,10 @@ pub fn Cat.jump(edit self) -> Bool {
   true
 }
 
-// Leaps from a balloon, the way that she's facing. She has to climb out of its pull, so she kicks
-// harder the more times over it holds her weight.
-pub fn Cat.leap(edit self, grip_to_weight: F64) {
+// Leaps from a balloon, the way that she's steered or else facing. She has to climb out of its
+// pull, so she kicks harder the more times over it holds her weight.
+pub fn Cat.leap(edit self, steer: Steer, grip_to_weight: F64) {
+  @face(steer)
   @launch(Vector(@facing * 0.48, -0.88) * (leap_speed + leap_speed_per_grip * grip_to_weight))
 }
 
@@ -116,7 +121,7 @@ fn Cat.move_between_walls(edit self, bounciness: F64) {
 // Swings her belly toward the place that's `length` below `pivot`. She never swings further out
 // than that, or than she already is, so a hard landing can't tear her off a balloon.
 pub fn Cat.swing_under(edit self, pivot: Vector, length: F64, steer: Steer) {
-  if steer != :straight { @facing = steer.sign }
+  @face(steer)
   offset = @belly() - pivot
   stretch = Vector(steer.sign * 0.4, 1.0).resized(length) - offset
   @launch(@velocity + (stretch * swing_stiffness - @velocity * swing_damping) * tick)

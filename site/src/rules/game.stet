@@ -87,7 +87,7 @@ pub fn Game.step(edit self, controls: Controls) -> List<Event> {
 
   // Holding the key keeps her bouncing, but it takes a fresh press to leave a balloon.
   wants_jump = @ticks < @jump_wanted_until or (controls.is_jump_held and @hold is :free)
-  if is_playing and wants_jump and jump(edit @scene, edit @hold, @ticks) {
+  if is_playing and wants_jump and jump(edit @scene, edit @hold, steer, @ticks) {
     @jump_wanted_until = 0
     events.push(:jumped)
   }
@@ -120,9 +120,9 @@ spec fn is_zapped(before: Scene, after: Scene) -> Bool {
     and any foam in before.foam.worn()..=before.foam.pieces.size { after.meets_radiator(foam) }
 }
 
-fn jump(edit scene: Scene, edit hold: Hold, now: Int) -> Bool {
+fn jump(edit scene: Scene, edit hold: Hold, steer: Steer, now: Int) -> Bool {
   :hanging(balloon) = hold else return scene.jump()
-  scene.push_off(balloon)
+  scene.push_off(balloon, steer)
   hold = :pushing_off(balloon, now)
   true
 }

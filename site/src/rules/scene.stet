@@ -158,8 +158,8 @@ pub fn Scene.hang(edit self, held: Size, steer: Steer) {
   @charge = max(@charge - leak_to_balloon, 0)
 }
 
-pub fn Scene.push_off(edit self, held: Size) {
-  @cat.leap(F64(@grip()) / F64(@weight()))
+pub fn Scene.push_off(edit self, held: Size, steer: Steer) {
+  @cat.leap(steer, F64(@grip()) / F64(@weight()))
   @balloons[held].velocity -= @cat.velocity * 0.3
 }
 
