@@ -1,5 +1,8 @@
 import test_tabs { css, wait }
-import ./player { color_in, figure, hold_key, number, open_game, reach_first_balloon, win_bedroom }
+import ./player {
+  color_in, figure, hold_key, number, open_game, reach_first_balloon, run_under_first_balloon,
+  win_bedroom,
+}
 
 with test_tabs
 
@@ -32,6 +35,21 @@ test "a pause keeps her hanging, and she carries on from there" {
   tab.click("Resume")
   wait(100ms)
   expect grip - 100 < number(tab, "grip") < grip
+}
+
+test "a jump key that's still down doesn't end a pause, or throw her off her balloon" {
+  tab = open_game()
+  run_under_first_balloon(tab)
+  tab.key_down("space")
+  wait(800ms)
+  tab.click("Pause")
+  tab.key_repeat("space")
+  expect tab.is_visible("Resume")
+
+  tab.click("Resume")
+  tab.key_repeat("space")
+  wait(500ms)
+  expect tab.count(css(".holding")) == 1
 }
 
 test "leaving the tab pauses the game, and lets go of the keys" {

@@ -34,12 +34,16 @@ pub fn color_in(tab: BrowserTab, canvas: Str, x: F64, y: F64) -> Text {
   if color.a == 0 { "clear" } else { "#{color.r.hex(2)}{color.g.hex(2)}{color.b.hex(2)}" }
 }
 
-// From the start of the bedroom, charges up and jumps to the first balloon.
-pub fn reach_first_balloon(tab: BrowserTab) {
+// From the start of the bedroom, charges up and stops where a jump will reach the first balloon.
+pub fn run_under_first_balloon(tab: BrowserTab) {
   hold_key(tab, "right", 700ms)
   hold_key(tab, "left", 1s)
   hold_key(tab, "right", 1500ms)
   wait(200ms)
+}
+
+pub fn reach_first_balloon(tab: BrowserTab) {
+  run_under_first_balloon(tab)
   tab.press("space")
   wait(800ms)
 }
