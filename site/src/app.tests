@@ -52,6 +52,33 @@ test "a jump key that's still down doesn't end a pause, or throw her off her bal
   expect tab.count(css(".holding")) == 1
 }
 
+test "only a fresh press does anything: no key's repeat ends a pause, however it began" {
+  set_time_limit(120s)
+  tab = open_game()
+  hold_key(tab, "right", 100ms)
+  for key in ["left", "right", "up", "a", "d", "w", "space", "p", "r"] {
+    for cause in ["button", "dialog", "another tab"] {
+      tab.key_down(key)
+      hold_key(tab, if key == "left" { "right" } else { "left" }, 100ms)
+      match cause {
+        "button" => tab.click("Pause")
+        "dialog" => {
+          tab.click("Help")
+          tab.click("Close")
+        }
+        else => {
+          tab.hide()
+          tab.show()
+        }
+      }
+
+      tab.key_repeat(key)
+      expect tab.is_visible("Resume")
+      tab.key_up(key)
+    }
+  }
+}
+
 test "leaving the tab pauses the game, and lets go of the keys" {
   tab = open_game()
   tab.key_down("right")
