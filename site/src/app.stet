@@ -18,7 +18,9 @@ fn key_down(event: KeyEvent) {
   if event.ctrl or event.alt or event.meta { return }
   if button_for(event.code) is some(button) {
     event.prevent_default()
-    play.press(event.code, button)
+
+    // A pause lets go of every key, so a repeat would pass for a fresh press.
+    if not event.repeat { play.press(event.code, button) }
   } else if not event.repeat and @listener.press(event, commands.shortcut_list()) is some(command) {
     commands.run(command)
   }
