@@ -1,5 +1,5 @@
 import test_tabs { BrowserTab, css, open_blank_tab, wait }
-import ./player { figure, number }
+import ./player { figure, number, reach_first_balloon }
 
 with test_tabs
 
@@ -44,4 +44,18 @@ test "the room and the pads fit a phone or a tablet, either way up" {
     box = tab.bounding_box(css(part))
     expect box.y + box.height <= F64(height)
   }
+}
+
+test "the floor is on the screen of a small phone that's on its side" {
+  room = open_phone(667, 331).bounding_box(css(".stage"))
+  expect room.y + room.height <= 331.0
+}
+
+test "the room doesn't move when her tenth piece of foam lands" {
+  tab = open_phone(667, 375)
+  room = tab.bounding_box(css(".stage"))
+  reach_first_balloon(tab)
+  wait(1s)
+  expect number(tab, "worn") >= 10
+  expect tab.bounding_box(css(".stage")) == room
 }
