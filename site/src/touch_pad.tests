@@ -1,5 +1,5 @@
-import test_tabs { BrowserTab, css, open_blank_tab, wait }
-import ./player { figure, number, reach_first_balloon }
+import test_tabs { BoundingBox, BrowserTab, css, open_blank_tab, wait }
+import ./player { choose_room, figure, hold_key, number, reach_first_balloon }
 
 with test_tabs
 
@@ -58,4 +58,57 @@ test "the room doesn't move when her tenth piece of foam lands" {
   wait(1s)
   expect number(tab, "worn") >= 10
   expect tab.bounding_box(css(".stage")) == room
+}
+
+// Phones and tablets, either way up, with and without the browser's own bars.
+const screens = [
+  (320, 568), (360, 560), (375, 553), (390, 664), (430, 930), (600, 900), (768, 1024),
+  (568, 320), (640, 280), (667, 331), (740, 360), (844, 340), (932, 430), (960, 530), (1024, 690),
+]
+
+fn is_within(inner: BoundingBox, outer: BoundingBox) -> Bool {
+  outer.x <= inner.x
+    and inner.x + inner.width <= outer.x + outer.width
+    and outer.y <= inner.y
+    and inner.y + inner.height <= outer.y + outer.height
+}
+
+// Expects all that a player needs to be in view on each screen, and returns where it is.
+fn checked_layouts(tab: BrowserTab) -> List<List<BoundingBox>> {
+  var layouts = List<List<BoundingBox>>()
+  for (width, height) in screens {
+    tab.resize(width, height)
+    screen = BoundingBox { x: 0, y: 0, width: F64(width), height: F64(height) }
+    parts = tab.bounding_boxes(css(".toolbar, .gauge, .stage, .pad"))
+    expect parts.filter(part => not is_within(part, screen)).map(part => (screen, part)) == []
+
+    gauges = tab.bounding_boxes(css(".gauge"))
+    figures = tab.bounding_boxes(css(".gauge :is(b, small)")).filter(box => box.width > 0.0)
+    for box in figures {
+      expect gauges.any(gauge => is_within(box, gauge))
+      expect figures.count(other => other.overlaps(box)) == 1
+    }
+
+    layouts.push(parts)
+  }
+
+  layouts
+}
+
+test "on any screen, the room, the gauges and the pads are in view, and stay where they are" {
+  set_time_limit(120s)
+  tab = open_phone(390, 760)
+  at_first = checked_layouts(tab)
+
+  // This makes the figures and the advice about as long as they get.
+  choose_room(tab, "6. The Attic")
+  for _ in 0..2 {
+    hold_key(tab, "right", 600ms)
+    hold_key(tab, "left", 900ms)
+    hold_key(tab, "right", 300ms)
+  }
+
+  hold_key(tab, "left", 600ms)
+  expect number(tab, "worn") >= 10 and number(tab, "loose") >= 10
+  expect checked_layouts(tab) == at_first
 }
