@@ -27,11 +27,11 @@ main {
   display: flex;
   align-items: center;
   gap: 0 16px;
-  white-space: nowrap;
 }
 
 .masthead :is(h1, p) {
   margin: 0;
+  white-space: nowrap;
 }
 
 h1 em {
@@ -60,6 +60,10 @@ h1 em {
 @media (max-width: 40rem) and (orientation: portrait) {
   .masthead { display: grid; column-gap: 0; }
   .toolbar { grid-area: 1 / 2 / 3; }
+}
+
+@media (max-width: 22rem) {
+  .toolbar button { width: 2.25rem; min-width: 0; }
 }
 
 @media (orientation: landscape) and (max-height: 32rem) {

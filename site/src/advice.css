@@ -37,7 +37,7 @@
   .keys { display: none; }
 
   /* There's always room for two lines, so that the pads don't move under a thumb. */
-  .advice { min-height: 2lh; font-size: 0.9rem; }
+  .advice { min-height: 2lh; font-size: 0.9rem; line-height: 1.25rem; }
 }
 
 @media (orientation: landscape) and (max-height: 32rem) {
@@ -48,6 +48,7 @@
     min-height: 0;
     margin-top: -1.3rem;
     font-size: 0.72rem;
+    line-height: 1rem;
     text-shadow: 0 0 3px black;
   }
 }

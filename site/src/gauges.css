@@ -1,13 +1,13 @@
 .gauges {
   display: grid;
-  grid-template-columns: minmax(7.5rem, 3fr) minmax(0, 9fr) minmax(12.5rem, 4fr) 8rem;
+  grid-template-columns: minmax(7.5rem, 3fr) minmax(0, 9fr) minmax(13.5rem, 4fr) 8rem;
   gap: 8px;
   font-variant-numeric: tabular-nums;
-  white-space: nowrap;
 }
 
 .gauge {
   display: grid;
+  grid-template-columns: minmax(0, 1fr);
   align-content: center;
   gap: 4px;
   padding: 6px 12px 9px;
@@ -23,6 +23,7 @@ p {
   margin: 0;
   color: var(--muted-foreground);
   font-size: 0.85rem;
+  white-space: nowrap;
 }
 
 b {
@@ -78,14 +79,14 @@ i {
 }
 
 @container (max-width: 48rem) {
-  .gauges { grid-template-columns: 5fr 11fr 6fr 5fr; gap: 4px; }
+  .gauges { grid-template-columns: 5fr 11.5fr 6.5fr 4.5fr; gap: 4px; }
   .gauge { min-width: 0; padding: 3px 8px 7px; }
   p { font-size: 0.68rem; }
   small { display: none; }
 }
 
 @media (max-width: 40rem) and (orientation: portrait) {
-  .gauges { grid-template-columns: 5fr 6fr 5fr; }
+  .gauges { grid-template-columns: 5.5fr 6.5fr 4.5fr; }
   .grip { grid-area: 2 / 1 / auto / -1; }
   .grip p { font-size: 0.85rem; }
 }

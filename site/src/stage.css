@@ -22,3 +22,11 @@ canvas {
     aspect-ratio: 1;
   }
 }
+
+/* The gauges stop the page from getting any narrower, so the room has to shrink by itself. */
+@media (orientation: landscape) {
+  .stage {
+    width: min(100%, (100dvh - var(--around-room)) * 16 / 9);
+    margin-inline: auto;
+  }
+}

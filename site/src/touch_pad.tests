@@ -100,7 +100,7 @@ test "on any screen, the room, the gauges and the pads are in view, and stay whe
   tab = open_phone(390, 760)
   at_first = checked_layouts(tab)
 
-  // This makes the figures and the advice about as long as they get.
+  // This makes the figures and the advice about as long as they get. The attic has 63 pieces.
   choose_room(tab, "6. The Attic")
   for _ in 0..2 {
     hold_key(tab, "right", 600ms)
@@ -108,7 +108,7 @@ test "on any screen, the room, the gauges and the pads are in view, and stay whe
     hold_key(tab, "right", 300ms)
   }
 
-  hold_key(tab, "left", 600ms)
-  expect number(tab, "worn") >= 10 and number(tab, "loose") >= 10
+  hold_key(tab, "left", 900ms)
+  expect 10 <= number(tab, "worn") <= 53
   expect checked_layouts(tab) == at_first
 }
