@@ -23,16 +23,21 @@ async function comes_true(condition) {
 }
 
 async function left_blank() {
-  const canvases = () => [...game().querySelectorAll("#backdrop")];
-  const is_ready = () => canvases().length == 1 && canvases().every(is_painted);
-  if (!await comes_true(is_ready)) return ["the page was never painted"];
+  const rooms_button = () => game().querySelector("[aria-label='Choose a room']");
+  if (!await comes_true(rooms_button)) return ["the whole page"];
+  rooms_button().click();
+
+  // With the rooms' pictures open, this is every canvas that the page has.
+  const canvases = () => [...game().querySelectorAll("canvas")];
+  const is_ready = () => game().querySelector("dialog canvas") && canvases().every(is_painted);
+  if (!await comes_true(is_ready)) return ["a canvas that was never painted"];
 
   for (const canvas of canvases()) {
     canvas.getContext("2d").reset();
     canvas.dispatchEvent(new Event("contextrestored"));
   }
   await comes_true(is_ready);
-  return canvases().filter(canvas => !is_painted(canvas)).map(canvas => canvas.id);
+  return canvases().filter(canvas => !is_painted(canvas)).map(canvas => canvas.id || "a picture");
 }
 
 const body = JSON.stringify(await left_blank().catch(error => [`${error}`]));
