@@ -3,7 +3,7 @@ import browser
 import widgets/dialog
 import ./art/frame { draw_frame }
 import ./art/furniture { draw_backdrop }
-import ./art/pen { fresh_pen }
+import ./art/pen { Pen, keep_painted }
 import ./gauges { clock_text }
 import ./play
 import ./rules/game { Game }
@@ -15,11 +15,9 @@ pub fn best_text(best: Best) -> Text {
   "Fastest {clock_text(best.fewest_ticks)} · Roundest {best.most_foam.with_noun("piece")}"
 }
 
-fn paint_preview(canvas: HTMLCanvasElement, level: Level) {
-  if fresh_pen(canvas) is some(pen) {
-    draw_backdrop(pen, level)
-    draw_frame(pen, Game(level.room()))
-  }
+fn draw_preview(pen: Pen, level: Level) {
+  draw_backdrop(pen, level)
+  draw_frame(pen, Game(level.room()))
 }
 
 pub view RoomPicker(on.close) {
@@ -40,7 +38,7 @@ pub view RoomPicker(on.close) {
             width="640"
             height="360"
             aria-hidden="true"
-            on.mount={paint_preview(element, level)}
+            on.mount={await keep_painted(element, pen => draw_preview(pen, level))}
           ></canvas>
           <strong>"{level.number()}. {level.title}"</strong>
           if saved.bests.best(level) is some(best) {

@@ -1,16 +1,12 @@
-// The room on the screen. The backdrop is painted once, and what moves is on a canvas over it.
+// The room on the screen. The backdrop never changes, and what moves is on a canvas over it.
 import browser
 import ./art/frame { draw_frame }
 import ./art/furniture { draw_backdrop }
-import ./art/pen { fresh_pen }
+import ./art/pen { fresh_pen, keep_painted }
 import ./art/signs { draw_signs }
 import ./cards { Cards }
 import ./play
 import ./rules/room { room_width }
-
-fn paint_backdrop(canvas: HTMLCanvasElement) {
-  if fresh_pen(canvas) is some(pen) { draw_backdrop(pen, play.level) }
-}
 
 fn paint_actors(canvas: HTMLCanvasElement) {
   if fresh_pen(canvas) is some(pen) {
@@ -43,7 +39,7 @@ pub view Stage() {
       width="1920"
       height="1080"
       aria-hidden="true"
-      on.mount={paint_backdrop(element)}
+      on.mount={await keep_painted(element, pen => draw_backdrop(pen, play.level))}
     ></canvas>
     <canvas
       id="actors"

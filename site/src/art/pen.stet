@@ -17,6 +17,14 @@ pub fn fresh_pen(canvas: HTMLCanvasElement) -> Pen? {
   Pen { context }
 }
 
+// Paints a still picture, and again whenever the browser has lost the GPU and wiped it.
+pub fn keep_painted(canvas: HTMLCanvasElement, draw: fn(Pen)) {
+  loop {
+    if fresh_pen(canvas) is some(pen) { draw(pen) }
+    _ = await canvas.next_contextrestored()
+  }
+}
+
 // Draws with the origin moved. Whatever `draw` changes about the pen is undone afterward.
 pub fn Pen.at(self, origin: Vector, draw: fn()) {
   @context.save()
