@@ -68,6 +68,14 @@ test "each piece that she wears sits inside her ball of foam" {
   for order in 0..150 { expect place_on_fur(order).length() < radius_with(order + 1) }
 }
 
+test "no piece that she wears sits on top of another" {
+  for order in 0..150 {
+    for earlier in 0..order {
+      expect (place_on_fur(order) - place_on_fur(earlier)).length() > 5.0
+    }
+  }
+}
+
 test "foam stays on her when the charge has gone" {
   var foam = heap_at(300.0, 9)
   foam.run(fur_at(300.0, full_charge), 1)

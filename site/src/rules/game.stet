@@ -81,6 +81,11 @@ pub fn Game.step(edit self, controls: Controls) -> List<Event> {
     old @finish is none and before.room.wardrobe.bears(@scene.cat.feet)
   }
 
+  // And when she gets there she does win, with the time and the foam that the gauges show.
+  claim if old @finish is none and before.room.wardrobe.bears(@scene.cat.feet) {
+    @finish == Finish { ticks: @clock, foam: @scene.foam.worn() }
+  }
+
   var events = List<Event>()
   is_playing = @finish is none
   steer = if is_playing { controls.steer } else { toward_cushion(@scene) }

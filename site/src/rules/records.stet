@@ -20,6 +20,15 @@ pub fn Records.add(edit self, level: Level, finish: Finish) {
     and best.fewest_ticks <= finish.ticks
     and best.most_foam >= finish.foam
 
+  // No record is made up: each is this climb's or the one that stood, and no other room's changes.
+  spec stood = old @best(level)
+  claim @best(level) is some(best)
+    and (best.fewest_ticks == finish.ticks or best.fewest_ticks == stood?.fewest_ticks)
+    and (best.most_foam == finish.foam or best.most_foam == stood?.most_foam)
+  claim every other: Level {
+    if other != level { @best(other) == old @best(other) }
+  }
+
   // No record is ever lost or made worse.
   claim every name, before in old @rooms {
     @rooms.get(name) is some(after)

@@ -96,6 +96,14 @@ test "wherever things are, each piece on her weakens every pull" (across: i8, do
   }
 }
 
+test "a piece sticks as soon as it touches the outside of her ball" {
+  // 30 pieces make her 72 high, and a piece's radius is 5.
+  (height, worn) = each((77.0, 31), (78.5, 30))
+  var scene = aloft(Vector(300.0, 400.0), Vector(300.0, 400.0 - height), 30)
+  scene.stir_foam()
+  expect scene.foam.worn() == worn
+}
+
 test "a round cat meets a radiator sooner than a clean one" {
   // Its left side is at 600, and 30 pieces take her radius from 24 to 36.
   (worn, first_touch) = each((0, 576.0), (30, 564.0))
