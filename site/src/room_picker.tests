@@ -15,6 +15,18 @@ test "a win is still listed after a reload, which opens the next room" {
   expect tab.texts(css(".rooms small")).first() == record
 }
 
+test "a win keeps the record that another tab set during the climb" {
+  set_time_limit(120s)
+  tab = open_game()
+  attic = `{"rooms": {"attic": {"fewest_ticks": 1200, "most_foam": 7}}}`
+  tab.store(:local, "records", attic, is_heard: false)
+  win_bedroom(tab)
+  record = figure(tab, "best")
+  tab.reload()
+  tab.click("Choose a room")
+  expect tab.texts(css(".best")) == [record, "Fastest 10.0 s · Roundest 7 pieces"]
+}
+
 test "any room can be chosen, even in the middle of a climb" {
   tab = open_game()
   reach_first_balloon(tab)
