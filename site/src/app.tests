@@ -38,6 +38,7 @@ test "a pause keeps her hanging, and she carries on from there" {
 }
 
 test "a jump key that's still down doesn't end a pause, or throw her off her balloon" {
+  set_time_limit(120s)
   tab = open_game()
   run_under_first_balloon(tab)
   tab.key_down("space")

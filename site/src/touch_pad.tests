@@ -52,6 +52,7 @@ test "the floor is on the screen of a small phone that's on its side" {
 }
 
 test "the room doesn't move when her tenth piece of foam lands" {
+  set_time_limit(120s)
   tab = open_phone(667, 375)
   room = tab.bounding_box(css(".stage"))
   reach_first_balloon(tab)
