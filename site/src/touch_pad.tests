@@ -61,6 +61,31 @@ test "the room doesn't move when her tenth piece of foam lands" {
   expect tab.bounding_box(css(".stage")) == room
 }
 
+test "the steering pad is clear of the bedroom's radiator, and both thumbs work beside the room" {
+  tab = open_phone(667, 375)
+  expect not tab.bounding_box(css("#steer")).overlaps(tab.bounding_box(css(".stage")))
+
+  width = tab.bounding_box(css("#steer")).width
+  wait(1s)
+  tab.finger_down(css("#steer"), width * 0.75, 40)
+  wait(500ms)
+  expect figure(tab, "charge") == "13%"
+  tab.finger_move(css("#steer"), width * 0.25, 40)
+  wait(700ms)
+  expect number(tab, "charge") > 25
+
+  tab.finger_down(css("#jump"), 22, 40, finger: 2)
+  expect tab.count(css("#steer .down:first-child, #jump .down")) == 2
+}
+
+test "Jump is clear of the landing's radiator, and each button is still big enough for a thumb" {
+  tab = open_phone(568, 320)
+  choose_room(tab, "2. The Landing")
+  expect not tab.bounding_box(css("#jump")).overlaps(tab.bounding_box(css(".stage")))
+  expect tab.bounding_boxes(css(".pad > span")).count(box => min(box.width, box.height) >= 44.0)
+    == 3
+}
+
 // Phones and tablets, either way up, with and without the browser's own bars.
 const screens = [
   (320, 568), (360, 560), (375, 553), (390, 664), (430, 930), (600, 900), (768, 1024),
