@@ -87,9 +87,10 @@ test "Jump is clear of the landing's radiator, and each button is still big enou
 }
 
 // Phones and tablets, either way up, with and without the browser's own bars.
-const screens = [
+const screens: List<(Int, Int)> = [
   (320, 568), (360, 560), (375, 553), (390, 664), (430, 930), (600, 900), (768, 1024),
-  (568, 320), (640, 280), (667, 331), (740, 360), (844, 340), (932, 430), (960, 530), (1024, 690),
+  (568, 320), (640, 280), (667, 331), (667, 375), (740, 360), (844, 340), (932, 430), (960, 530),
+  (1024, 690),
 ]
 
 fn is_within(inner: BoundingBox, outer: BoundingBox) -> Bool {
@@ -137,4 +138,30 @@ test "on any screen, the room, the gauges and the pads are in view, and stay whe
   hold_key(tab, "left", 900ms)
   expect 10 <= number(tab, "worn") <= 53
   expect checked_layouts(tab) == at_first
+}
+
+test "on any screen, no pad covers anything, and each is big enough for a thumb" {
+  set_time_limit(120s)
+  tab = open_phone(390, 760)
+
+  // The attic's advice is among the longest. The layout changes at 640 wide, and at 512 high.
+  choose_room(tab, "6. The Attic")
+  var sizes = copy screens
+  for width in [480, 540, 640, 641, 720, 800, 900, 1200] {
+    for height in [280, 350, 420, 512, 513, 800] { sizes.push((width, height)) }
+  }
+
+  for (width, height) in sizes {
+    tab.resize(width, height)
+    buttons = tab.bounding_boxes(css(".pad > span"))
+    expect buttons.count(box => min(box.width, box.height) >= 44.0) == 3
+    parts = tab.bounding_boxes(css(".stage, #advice, .gauge, .toolbar"))
+    for pad in tab.bounding_boxes(css(".pad")) {
+      expect parts.filter(part => part.overlaps(pad)).map(part => (width, height, part)) == []
+    }
+
+    // A room of any other shape is cropped.
+    room = tab.bounding_box(css(".stage"))
+    if width > height { expect (room.width - room.height * 16.0 / 9.0).abs() < 1.0 }
+  }
 }
