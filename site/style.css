@@ -7,6 +7,8 @@
   --font-sans: ui-rounded, "Trebuchet MS", system-ui, sans-serif;
   --font-heading: "Iowan Old Style", Georgia, "Liberation Serif", serif;
   --around-room: 10.5rem;
+  --beside-room: 0px;
+  --widest-room: min((100dvh - var(--around-room)) * 16 / 9, 100vw - 2 * var(--beside-room));
   --panel: #27231e;
   --static: #8be9ff;
   --ginger: #f6a44f;
@@ -69,4 +71,10 @@ h1 em {
 @media (orientation: landscape) and (max-height: 32rem) {
   :root { --around-room: 6rem; }
   main { gap: 4px; padding-block: 0; }
+}
+
+/* The pads have a strip on each side of the room, and the advice has the screen's last line. */
+@media (orientation: landscape) and (max-height: 32rem) and (pointer: coarse) {
+  :root { --beside-room: 108px; }
+  main { min-height: 100dvh; grid-template-rows: auto auto 1fr; }
 }

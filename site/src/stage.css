@@ -26,7 +26,7 @@ canvas {
 /* The gauges stop the page from getting any narrower, so the room has to shrink by itself. */
 @media (orientation: landscape) {
   .stage {
-    width: min(100%, (100dvh - var(--around-room)) * 16 / 9);
+    width: min(100%, var(--widest-room));
     margin-inline: auto;
   }
 }

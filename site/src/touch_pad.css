@@ -38,9 +38,11 @@ span {
 /* On a phone that's on its side, the pads go on either side of the room. */
 @media (orientation: landscape) and (max-height: 32rem) {
   .pads {
+    --widest-pad: calc((100vw - var(--widest-room)) / 2 - 12px);
     position: fixed;
-    inset: auto 6px 10px;
-    grid-template-columns: 8.5rem 7rem;
+    /* Older browsers measure these from <main>, since it's a container, and not from the screen. */
+    inset: auto calc(50% - 50vw + 6px) 1.5rem;
+    grid-template-columns: min(8.5rem, var(--widest-pad)) min(7rem, var(--widest-pad));
     justify-content: space-between;
     opacity: 0.8;
     pointer-events: none;
