@@ -67,3 +67,9 @@ pub fn choose_room(tab: BrowserTab, name: Str) {
   tab.click("Choose a room")
   tab.click(css(".rooms strong", text: name))
 }
+
+// Opens the house, and reads the name and the record of each room that has one.
+pub fn records_shown(tab: BrowserTab) -> List<Text> {
+  tab.click("Choose a room")
+  tab.texts(css(".rooms button:has(.best)"))
+}
