@@ -1,0 +1,91 @@
+import json
+import random
+import test_tabs { css }
+import ./player { open_game, records_shown, win_bedroom }
+
+with test_tabs
+
+// Each of these is JSON, and none is a record.
+const damage: List<Text> = [
+  `{"fewest_ticks": -1, "most_foam": 3}`,
+  `{"fewest_ticks": 900}`,
+  `{"most_foam": 3}`,
+  `{"fewest_ticks": "900", "most_foam": 3}`,
+  `{"fewest_ticks": 0.5, "most_foam": 3}`,
+  `{"fewest_ticks": 900, "most_foam": 1e999}`,
+  `{"fewest_ticks": 900, "most_foam": null}`,
+  `{"fewest_ticks": 900, "most_foam": 3, "most_foam": 4}`,
+  `{}`,
+  `null`,
+  `true`,
+  `7`,
+  `"\ud800"`,
+  `[900, 3]`,
+  "[".repeat(300) + "]".repeat(300),
+]
+
+fn record(name: Str, seconds: Int, foam: Int) -> Text {
+  "\"{name}\": " + json.fill(`{"fewest_ticks": ?, "most_foam": ?}`, seconds * 120, foam)
+}
+
+fn saved_text(entries: [Text]) -> Text { `{"rooms": {` + entries.join(", ") + `}}` }
+
+test "every good record is shown, and no other, whatever is saved beside it" {
+  set_time_limit(120s)
+  tab = open_game()
+  tab.click("Choose a room")
+  var rng = random.new(1)
+  for _ in 0..60 {
+    var entries: List<Text> = [record("cellar", 1, 2)], expected = List<Text>()
+    for level in Level.all {
+      // A room may be listed twice, by hand or by some other version of the page.
+      climbs = List.filled_by(rng.below(3), _ => (1 + rng.below(99), 2 + rng.below(60)))
+      for (seconds, foam) in climbs { entries.push(record(level.name, seconds, foam)) }
+      if rng.below(2) == 0 {
+        entries.push("\"{level.name}\": {damage[rng.below(damage.size)]}")
+      }
+
+      fastest = climbs.map(climb => climb.0).min() else continue
+      roundest = climbs.map(climb => climb.1).max() else continue
+      expected.push(
+        "{level.number()}. {level.title} Fastest {fastest}.0 s · Roundest {roundest} pieces"
+      )
+    }
+
+    rng.shuffle(edit entries)
+    tab.store(:local, "records", saved_text(entries))
+    expect tab.texts(css(".rooms button:has(.best)")) == expected
+  }
+}
+
+test "a win replaces its room's bad record, and keeps each good one, even of a room that's unknown" {
+  set_time_limit(120s)
+  var entries = List<Text>(), kept = List<Text>()
+  for index, bad in damage {
+    good = record("room {index}", 10 + index, index)
+    entries.extend(["\"bad {index}\": {bad}", good])
+    kept.push(good)
+  }
+
+  // It's another tab that saves these, and this one doesn't hear of it.
+  tab = open_game()
+  tab.store(:local, "records", saved_text(entries + [`"bedroom": null`]), is_heard: false)
+  win_bedroom(tab)
+  stored = json.parse(tab.stored(:local, "records") else "").at("rooms")
+  for room in json.parse(saved_text(kept)).at("rooms").entries() {
+    expect stored.at(room.name).equals(room.value)
+  }
+
+  expect records_shown(tab) == ["1. The Bedroom Fastest 5.8 s · Roundest 9 pieces"]
+}
+
+test "text that can't be read as records at all is as good as none" {
+  set_time_limit(120s)
+  tab = open_game()
+  good = saved_text([record("attic", 10, 7)])
+  for text in [good, "", "[]", `{}`, `{"rooms": 3}`, `{"rooms": [1]}`, good.first_bytes(58)] {
+    tab.store(:local, "records", text)
+    tab.reload()
+    expect records_shown(tab).size == if text == good { 1 } else { 0 }
+  }
+}
