@@ -4,7 +4,7 @@ import ./rules/game { Finish }
 import ./rules/house { Level }
 import ./rules/records { Records }
 
-live records_slot = storage.slot("records", Records())
+live records_slot = storage.slot("records", Records(), from_text: Records.read)
 pub live bests = @records_slot.value
 
 live muted_slot = storage.slot("muted", false)

@@ -13,6 +13,20 @@ pub Records is Json
 
 pub fn Records.new() -> Records { Records {} }
 
+pub fn Records.read(text: Str) -> Records? { json.try_decode<Records>(text) else salvage(text) }
+
+// Reads each room's record by itself, so that one which can't be read costs only its own room.
+fn salvage(text: Str) -> Records? {
+  lenient = json.Options { allow_duplicates: true, keep_deeper_raw: true }
+  saved = json.parse_with(text, lenient) catch _ { return none }
+  var records = Records()
+  for room in try saved.at("rooms").as_object() {
+    if json.try_decode<Best>(room.value.json()) is some(best) { records.merge(room.name, best) }
+  }
+
+  records
+}
+
 pub fn Records.best(self, level: Level) -> Best? { @rooms.get(level.name) }
 
 pub fn Records.add(edit self, level: Level, finish: Finish) {
@@ -36,10 +50,14 @@ pub fn Records.add(edit self, level: Level, finish: Finish) {
       and after.most_foam >= before.most_foam
   }
 
-  so_far = @best(level) else Best { fewest_ticks: finish.ticks, most_foam: finish.foam }
-  @rooms[level.name] = Best {
-    fewest_ticks: min(so_far.fewest_ticks, finish.ticks),
-    most_foam: max(so_far.most_foam, finish.foam),
+  @merge(level.name, Best { fewest_ticks: finish.ticks, most_foam: finish.foam })
+}
+
+fn Records.merge(edit self, name: Str, best: Best) {
+  so_far = @rooms.get(name) else best
+  @rooms[name] = Best {
+    fewest_ticks: min(so_far.fewest_ticks, best.fewest_ticks),
+    most_foam: max(so_far.most_foam, best.most_foam),
   }
 }
 
