@@ -1,9 +1,23 @@
 import json
 import random
 import test_tabs { css }
-import ./player { open_game, records_shown, win_bedroom }
+import ./player { figure, number, open_game, records_shown, win_bedroom }
+import ./twin { Twin }
+import ./wins { win }
 
 with test_tabs
+
+test "a win is saved under the room in which it was won, and no other" {
+  set_time_limit(180s)
+  level = Level.all[each(0..Level.all.size)]
+  var twin = Twin(level)
+  win(edit twin, level)
+  tab = twin.tab
+  climb = "Fastest {figure(tab, "time")} · Roundest {number(tab, "worn")} pieces"
+  tab.reload()
+  expect figure(tab, "room") == if level == :bedroom { "2. The Landing" } else { "1. The Bedroom" }
+  expect records_shown(tab) == ["{level.number()}. {level.title} {climb}"]
+}
 
 // Each of these is JSON, and none is a record.
 const damage: List<Text> = [

@@ -25,8 +25,8 @@ pub fn Twin.new(level: Level) -> Twin {
   Twin { tab, game: Game(level.room()) }
 }
 
-// Calls `check` after every frame.
-pub fn Twin.play(edit self, turns: [Turn], check: fn(BrowserTab, Game)) {
+// Calls `check` after every frame, or after every `stride` of them, which is quicker.
+pub fn Twin.play(edit self, turns: [Turn], check: fn(BrowserTab, Game), stride: Int = 1) {
   for turn in turns {
     if turn.steer != :straight { @tab.key_down(turn.steer.name) }
     if turn.jumps {
@@ -34,9 +34,10 @@ pub fn Twin.play(edit self, turns: [Turn], check: fn(BrowserTab, Game)) {
       @game.press_jump()
     }
 
-    for _ in 0..turn.frames {
-      wait(frame)
-      for _ in 0..ticks_per_frame { _ = @game.step(Controls { steer: turn.steer }) }
+    for start in 0..turn.frames by stride {
+      frames = min(stride, turn.frames - start)
+      wait(frames * frame)
+      for _ in 0..frames * ticks_per_frame { _ = @game.step(Controls { steer: turn.steer }) }
       check(@tab, @game)
     }
 
