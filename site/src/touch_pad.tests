@@ -1,16 +1,8 @@
-import test_tabs { BoundingBox, BrowserTab, css, open_blank_tab, wait }
+import test_tabs { BoundingBox, BrowserTab, css, wait }
+import ./phones { is_within, open_phone, screens }
 import ./player { choose_room, figure, hold_key, number, reach_first_balloon }
 
 with test_tabs
-
-fn open_phone(width: Int, height: Int) -> BrowserTab {
-  tab = open_blank_tab()
-  tab.add_touch_screen()
-  tab.resize(width, height)
-  tab.visit("/")
-  tab.set_frame_rate(20)
-  tab
-}
 
 test "one thumb rubs to and fro while the other jumps" {
   tab = open_phone(390, 760)
@@ -84,20 +76,6 @@ test "Jump is clear of the landing's radiator, and each button is still big enou
   expect not tab.bounding_box(css("#jump")).overlaps(tab.bounding_box(css(".stage")))
   expect tab.bounding_boxes(css(".pad > span")).count(box => min(box.width, box.height) >= 44.0)
     == 3
-}
-
-// Phones and tablets, either way up, with and without the browser's own bars.
-const screens: List<(Int, Int)> = [
-  (320, 568), (360, 560), (375, 553), (390, 664), (430, 930), (600, 900), (768, 1024),
-  (568, 320), (640, 280), (667, 331), (667, 375), (740, 360), (844, 340), (932, 430), (960, 530),
-  (1024, 690),
-]
-
-fn is_within(inner: BoundingBox, outer: BoundingBox) -> Bool {
-  outer.x <= inner.x
-    and inner.x + inner.width <= outer.x + outer.width
-    and outer.y <= inner.y
-    and inner.y + inner.height <= outer.y + outer.height
 }
 
 // Expects all that a player needs to be in view on each screen, and returns where it is.

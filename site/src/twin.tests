@@ -15,8 +15,9 @@ pub type Twin { pub readonly tab: BrowserTab, pub readonly game: Game }
 // A direction to hold for some frames, which may begin with a press of jump.
 pub data Turn { steer: Steer = :straight, frames: Int, jumps: Bool = false }
 
-pub fn Twin.new(level: Level) -> Twin {
-  tab = open_game()
+pub fn Twin.new(level: Level) -> Twin { Twin.in_tab(open_game(), level) }
+
+pub fn Twin.in_tab(tab: BrowserTab, level: Level) -> Twin {
   choose_room(tab, "{level.number()}. {level.title}")
 
   // The page's first frames are uneven, so both games start after those.
