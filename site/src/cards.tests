@@ -1,8 +1,9 @@
-import test_tabs { BoundingBox, css }
-import ./phones { open_phone }
+import test_tabs { BoundingBox, BrowserTab, css }
+import ./phones { is_within, open_phone, screens }
 import ./player { figure }
 import ./twin { Twin }
 import ./wins { win }
+import ./rules/house { Level }
 
 with test_tabs
 
@@ -32,4 +33,44 @@ test "on a small phone she's seen on her cushion, and the card's buttons work" {
   expect not twin.tab.bounding_box(css(".finish")).overlaps(sleeping_cat(twin))
   twin.tab.tap(button)
   expect (figure(twin.tab, "room"), figure(twin.tab, "time")) == (next, "0.0 s")
+}
+
+// Expects all of the card to be on the screen, with nothing over it, and returns where it is.
+fn checked_card(tab: BrowserTab, width: Int, height: Int) -> BoundingBox {
+  card = tab.bounding_box(css(".notice"))
+  expect is_within(card, BoundingBox { x: 0, y: 0, width: F64(width), height: F64(height) })
+  expect tab.bounding_boxes(css(".notice :is(h2, p, button)")).all(part => is_within(part, card))
+  expect not tab.overflows_horizontally(css(".notice"))
+
+  // It keeps off the pads too, or one jump too many would press its buttons.
+  others = tab.bounding_boxes(css(".pad, #advice, .gauge, .toolbar"))
+  expect others.filter(other => other.overlaps(card)).map(other => (width, height, other)) == []
+
+  // These steps fail if a corner is cut off.
+  tab.point_at(css(".notice"), 6, 6)
+  tab.point_at(css(".notice"), card.width - 6.0, card.height - 6.0)
+  card
+}
+
+test "in every room and on every screen, she and the whole of the finish card are in view" {
+  set_time_limit(180s)
+  level = Level.all[each(0..Level.all.size)]
+  var twin = Twin.in_tab(open_phone(390, 664), level)
+  win(edit twin, level)
+  for (width, height) in screens {
+    twin.tab.resize(width, height)
+    cat = sleeping_cat(twin)
+    expect is_within(cat, twin.tab.bounding_box(css(".stage")))
+    expect not checked_card(twin.tab, width, height).overlaps(cat)
+  }
+}
+
+test "on every screen, the whole of the pause card is in view" {
+  set_time_limit(120s)
+  tab = open_phone(390, 664)
+  tab.tap("Pause")
+  for (width, height) in screens {
+    tab.resize(width, height)
+    _ = checked_card(tab, width, height)
+  }
 }
