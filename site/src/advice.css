@@ -52,3 +52,10 @@
     text-shadow: 0 0 3px black;
   }
 }
+
+/* On a phone, the finish card needs the advice's place. */
+@container (max-width: 48rem) {
+  @media (pointer: coarse) {
+    .finished { visibility: hidden; }
+  }
+}

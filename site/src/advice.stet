@@ -40,7 +40,7 @@ fn is_smothered(scene: Scene) -> Bool {
 fn is_below_loft(scene: Scene) -> Bool { scene.room.rugs.any(rug => rug.top < scene.cat.feet.y) }
 
 pub view Advice() {
-  <div class="advice">
+  <div class="advice" class.finished={play.game.finish is not none}>
     <p id="advice" role="status">{advice_for(play.game, play.level)}</p>
     <p class="keys"><kbd>"←"</kbd><kbd>"→"</kbd>" run "<kbd>"Space"</kbd>" jump"</p>
   </div>

@@ -48,6 +48,28 @@ footer {
   }
 }
 
+/* On a phone that isn't enough, since the room is hardly taller than the card. */
+@container (max-width: 48rem) {
+  @media (pointer: coarse) {
+    .notice { padding: 6px 8px; }
+    h2 { font-size: 1.05rem; }
+    h2, p { line-height: 1.25; }
+    footer { margin-top: 4px; }
+  }
+
+  /* Upright, it hangs below the top of the wardrobe, and may reach past the floor. */
+  @media (pointer: coarse) and (orientation: portrait) {
+    .finish { top: 40%; bottom: auto; }
+  }
+
+  /* Sideways, it stands beside the wardrobe, which is in a fifth of the room at one end. */
+  @media (pointer: coarse) and (orientation: landscape) {
+    .notice { bottom: 50%; translate: -50% 50%; }
+    .finish { left: 40%; width: min(21rem, 76%); }
+    .on-right { left: 60%; }
+  }
+}
+
 /* The card waits while she strolls to her cushion. */
 @media (prefers-reduced-motion: no-preference) {
   .finish {

@@ -4,6 +4,7 @@ import ./gauges { clock_text }
 import ./play
 import ./room_picker { best_text }
 import ./rules/game { Finish }
+import ./rules/room { room_width }
 import ./saved
 
 pub view Cards() {
@@ -26,7 +27,9 @@ table verdict(foam: Size) -> Str {
 }
 
 view FinishCard(finish: Finish) {
-  <section class="notice finish" role="alert">
+  wardrobe = play.game.scene.room.wardrobe
+
+  <section class="notice finish" class.on-right={wardrobe.middle() < room_width / 2.0} role="alert">
     <h2>{verdict(finish.foam)}</h2>
     <p id="result">
       "On the wardrobe in {clock_text(finish.ticks)}, wearing {finish.foam.with_noun("piece")} of foam."

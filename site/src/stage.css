@@ -15,6 +15,12 @@ canvas {
   object-position: inherit;
 }
 
+/* On a phone, the finish card may reach past the floor. */
+@media (pointer: coarse) {
+  .stage { overflow: visible; }
+  canvas { border-radius: inherit; }
+}
+
 @media (max-width: 40rem) and (orientation: portrait) {
   .stage {
     width: 100%;
