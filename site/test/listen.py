@@ -12,9 +12,10 @@ import threading
 import time
 
 # This runs before the page does. It counts the tones that are started, and the samples that reach
-# the speakers and aren't silent.
+# the speakers and aren't silent. With `is_strict`, it's like a phone that ignores a request for
+# sound except as a finger lifts or a key goes down. With `rings_on`, a tone never ends by itself.
 EAR = """
-window.ear = { contexts: [], tones: 0, samples: 0 };
+window.ear = { contexts: [], tones: 0, samples: 0, is_strict: false, rings_on: false };
 const counter = `registerProcessor("counter", class extends AudioWorkletProcessor {
   process([[channel]]) {
     const samples = channel?.filter(sample => sample != 0).length;
@@ -37,12 +38,20 @@ window.AudioContext = class extends AudioContext {
         this.is_tapped = true;
       });
   }
+
+  resume() {
+    const is_allowed = !ear.is_strict || ["touchend", "click", "keydown"].includes(event?.type);
+    return is_allowed ? super.resume() : new Promise(() => {});
+  }
 };
 
-const { start } = OscillatorNode.prototype;
+const { start, stop } = OscillatorNode.prototype;
 OscillatorNode.prototype.start = function (when) {
   ear.tones++;
   start.call(this, when);
+};
+OscillatorNode.prototype.stop = function (when) {
+  if (!ear.rings_on) stop.call(this, when);
 };
 """
 
@@ -145,6 +154,23 @@ class Phone:
         self.finger_down(selector)
         self.finger_up()
 
+    def press(self, key, code):
+        for kind in ["rawKeyDown", "keyUp"]:
+            self.call("Input.dispatchKeyEvent", type=kind, key=key, code=code)
+
+    def jump(self):
+        self.press(" ", "Space")
+
+    # `how` is "suspend", as for a phone call, or "close", which is for good.
+    def stop_sound(self, how):
+        self.ask(f"ear.contexts.at(-1).{how}()")
+
+    def start_endless_noise(self):
+        self.ask("ear.rings_on = true")
+        with self.hears(tones=1):
+            self.jump()
+        self.ask("ear.rings_on = false")
+
     def expect_sound_to_work(self):
         self.wait_until("ear.contexts.some(it => it.state == 'running' && it.is_tapped)",
                         "the sound is still held back")
@@ -171,7 +197,79 @@ def first_touch_is_jump(phone):
         phone.tap("#jump")
 
 
-CASES = [first_touch_is_jump]
+def first_touch_is_jump_on_a_strict_phone(phone):
+    phone.ask("ear.is_strict = true")
+    first_touch_is_jump(phone)
+
+
+def first_touch_makes_no_noise(phone):
+    phone.tap("#steer")
+    phone.expect_sound_to_work()
+
+
+def first_key_is_jump(phone):
+    with phone.hears(tones=1):
+        phone.jump()
+
+
+def any_touch_or_key_brings_the_sound_back(phone):
+    phone.ask("ear.is_strict = true")
+    with phone.hears(tones=1):
+        phone.jump()
+    for how in ["suspend", "close"]:
+        for step in [
+            lambda: phone.tap("#steer"),
+            lambda: phone.tap(".stage"),
+            lambda: phone.press("x", "KeyX"),
+            lambda: phone.press("h", "KeyH"),
+            # The help is open for these.
+            lambda: phone.press("x", "KeyX"),
+            lambda: phone.tap("dialog h2"),
+        ]:
+            phone.stop_sound(how)
+            step()
+            phone.expect_sound_to_work()
+        phone.ask("document.querySelector('dialog footer button').click()")
+        with phone.hears(tones=1):
+            phone.jump()
+
+
+def noises_are_dropped_while_the_sound_is_stopped(phone):
+    with phone.hears(tones=1):
+        phone.jump()
+
+    # She jumps again each time that she lands, with no new touch.
+    phone.finger_down("#jump")
+    phone.play_for(0.3)
+    phone.stop_sound("suspend")
+    with phone.hears(tones=0):
+        phone.play_for(1)
+
+    # A pause lets go of the pad, and here it's the browser that brings the sound back.
+    phone.ask("""document.querySelector("[aria-label='Pause']").click()""")
+    with phone.hears(tones=0):
+        phone.ask("ear.contexts.at(-1).resume()")
+        phone.ask("document.querySelector('.notice button').click()")
+
+
+def a_noise_that_is_cut_off_is_not_finished_later(phone):
+    phone.start_endless_noise()
+    phone.stop_sound("suspend")
+    phone.play_for(0.3)
+    with phone.hears(tones=0):
+        phone.tap(".stage")
+        phone.expect_sound_to_work()
+
+
+CASES = [
+    first_touch_is_jump,
+    first_touch_is_jump_on_a_strict_phone,
+    first_touch_makes_no_noise,
+    first_key_is_jump,
+    any_touch_or_key_brings_the_sound_back,
+    noises_are_dropped_while_the_sound_is_stopped,
+    a_noise_that_is_cut_off_is_not_finished_later,
+]
 
 signal.signal(signal.SIGALRM, lambda *_: exit("Chromium took too long"))
 signal.alarm(300)
