@@ -9,9 +9,12 @@ fn jump(turn: Turn) -> Turn { Turn { ..turn, jumps: true } }
 
 fn winning_turns(level: Level) -> List<Turn> {
   match level {
-    :bedroom => [right(8), left(18), right(16), jump(right(14)), jump(straight(12)), jump(right(12))]
+    :bedroom => [
+      right(8), left(18), right(16), jump(right(14)), jump(straight(12)), jump(right(12)),
+    ]
     :landing => [
-      right(32), left(32), right(10), jump(left(8)), jump(left(8)), jump(straight(8)), jump(left(12)),
+      right(32), left(32), right(10), jump(left(8)), jump(left(8)), jump(straight(8)),
+      jump(left(12)),
     ]
     :nursery => [
       right(20), left(32), jump(right(10)), jump(straight(18)), right(24), jump(left(32)),
