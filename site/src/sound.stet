@@ -3,8 +3,50 @@ import browser
 import ./rules/game { Event }
 import ./saved
 
-// A browser allows sound only after a click or a key press, so this is made for the first noise.
+// A browser allows sound only after a touch or a key press, so this is made at the first of those.
 var audio: AudioContext? = none
+
+// Every tone that's playing goes through this, so that they can all be cut off.
+var outlet: GainNode? = none
+
+// Browsers differ in which of these lets a page start its sound. They're heard on their way down,
+// since a key never bubbles out of a dialog.
+task wake_at_any_touch_or_key {
+  document.on_pointerdown(_ => wake(), capture: true)
+  document.on_pointerup(_ => wake(), capture: true)
+  document.on_touchend(_ => wake(), capture: true)
+  document.on_keydown(_ => wake(), capture: true)
+  await until false
+}
+
+// A request that the browser holds back may never be answered, so each touch makes a new one.
+action wake() {
+  restart if running
+
+  if @audio?.state == :running or not window.supports("AudioContext") { return }
+  hush()
+  if @audio is none or @audio?.state == :closed { @audio = AudioContext() }
+  context = @audio else return
+
+  // If it's refused, the next touch or key asks again.
+  await context.resume() catch _ {}
+}
+
+// The browser would keep the rest of a noise that it had stopped, and play it late.
+task hush_when_stopped {
+  restart on @audio
+
+  context = @audio else return
+  loop {
+    _ = await context.next_statechange()
+    if context.state != :running { hush() }
+  }
+}
+
+fn hush() {
+  if @outlet is some(outlet) { outlet.disconnect() }
+  @outlet = none
+}
 
 // The pitch slides between two frequencies, in hertz. The times are in seconds.
 data Tone {
@@ -33,12 +75,15 @@ fn chime(pitch: F64, delay: F64) -> Tone { Tone { from: pitch, to: pitch, length
 
 pub fn make_noise(event: Event, foam: Int) {
   if saved.is_muted { return }
-  if @audio is none and window.supports("AudioContext") { @audio = AudioContext() }
   context = @audio else return
-  for tone in tones_for(event, foam) { play_tone(context, tone) }
+  if context.state != :running { return }
+  output = @outlet else GainNode(context)
+  output.connect(context.destination)
+  @outlet = output
+  for tone in tones_for(event, foam) { play_tone(context, output, tone) }
 }
 
-fn play_tone(context: AudioContext, tone: Tone) {
+fn play_tone(context: AudioContext, output: GainNode, tone: Tone) {
   start = context.current_time + tone.delay
   end = start + tone.length
   wave = OscillatorNode(context, type: if tone.is_harsh { :sawtooth } else { :triangle })
@@ -49,7 +94,7 @@ fn play_tone(context: AudioContext, tone: Tone) {
   volume.gain.set_value_at_time(tone.volume, start)
   volume.gain.exponential_ramp_to_value_at_time(0.001, end)
   wave.connect(volume)
-  volume.connect(context.destination)
+  volume.connect(output)
   wave.start(start)
   wave.stop(end)
 }
