@@ -261,6 +261,15 @@ def a_noise_that_is_cut_off_is_not_finished_later(phone):
         phone.expect_sound_to_work()
 
 
+def a_muted_game_is_silent(phone):
+    with phone.hears(tones=0):
+        phone.press("m", "KeyM")
+        phone.jump()
+    with phone.hears(tones=1):
+        phone.press("m", "KeyM")
+        phone.jump()
+
+
 CASES = [
     first_touch_is_jump,
     first_touch_is_jump_on_a_strict_phone,
@@ -269,6 +278,7 @@ CASES = [
     any_touch_or_key_brings_the_sound_back,
     noises_are_dropped_while_the_sound_is_stopped,
     a_noise_that_is_cut_off_is_not_finished_later,
+    a_muted_game_is_silent,
 ]
 
 signal.signal(signal.SIGALRM, lambda *_: exit("Chromium took too long"))
