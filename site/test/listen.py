@@ -270,6 +270,14 @@ def a_muted_game_is_silent(phone):
         phone.jump()
 
 
+def muting_cuts_off_a_noise(phone):
+    phone.start_endless_noise()
+    phone.tap("[aria-label=Mute]")
+    phone.play_for(0.5)
+    with phone.hears(tones=0):
+        phone.jump()
+
+
 CASES = [
     first_touch_is_jump,
     first_touch_is_jump_on_a_strict_phone,
@@ -279,6 +287,7 @@ CASES = [
     noises_are_dropped_while_the_sound_is_stopped,
     a_noise_that_is_cut_off_is_not_finished_later,
     a_muted_game_is_silent,
+    muting_cuts_off_a_noise,
 ]
 
 signal.signal(signal.SIGALRM, lambda *_: exit("Chromium took too long"))
