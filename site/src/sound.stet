@@ -9,6 +9,9 @@ var audio: AudioContext? = none
 // Every tone that's playing goes through this, so that they can all be cut off.
 var outlet: GainNode? = none
 
+// A muted game is silent: nothing leads to the speakers.
+tested claim if saved.is_muted { @outlet is none }
+
 // Browsers differ in which of these lets a page start its sound. They're heard on their way down,
 // since a key never bubbles out of a dialog.
 task wake_at_any_touch_or_key {
