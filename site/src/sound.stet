@@ -46,6 +46,12 @@ task hush_when_stopped {
   }
 }
 
+task hush_when_muted {
+  run while saved.is_muted
+
+  hush()
+}
+
 fn hush() {
   if @outlet is some(outlet) { outlet.disconnect() }
   @outlet = none
