@@ -30,13 +30,13 @@ window.AudioContext = class extends AudioContext {
     ear.contexts.push(this);
     const speakers = this.destination, tap = new GainNode(this);
     Object.defineProperty(this, "destination", { value: tap });
-    this.audioWorklet.addModule(URL.createObjectURL(new Blob([counter], { type: "text/javascript" })))
-      .then(() => {
-        const node = new AudioWorkletNode(this, "counter");
-        node.port.onmessage = message => ear.samples += message.data;
-        tap.connect(node).connect(speakers);
-        this.is_tapped = true;
-      });
+    const module = URL.createObjectURL(new Blob([counter], { type: "text/javascript" }));
+    this.tapped = this.audioWorklet.addModule(module).then(() => {
+      const node = new AudioWorkletNode(this, "counter");
+      node.port.onmessage = message => ear.samples += message.data;
+      tap.connect(node).connect(speakers);
+      this.is_tapped = true;
+    });
   }
 
   resume() {
@@ -50,8 +50,11 @@ OscillatorNode.prototype.start = function (when) {
   ear.tones++;
   start.call(this, when);
 };
+
+// The counter takes a moment to load, so a tone that starts before then has to wait for it.
 OscillatorNode.prototype.stop = function (when) {
-  if (!ear.rings_on) stop.call(this, when);
+  if (ear.rings_on) return;
+  this.context.tapped.then(() => stop.call(this, Math.max(when, this.context.currentTime + 0.1)));
 };
 """
 
@@ -242,6 +245,7 @@ def noises_are_dropped_while_the_sound_is_stopped(phone):
     phone.finger_down("#jump")
     phone.play_for(0.3)
     phone.stop_sound("suspend")
+    phone.play_for(0.3)
     with phone.hears(tones=0):
         phone.play_for(1)
 
@@ -293,12 +297,13 @@ CASES = [
 signal.signal(signal.SIGALRM, lambda *_: exit("Chromium took too long"))
 signal.alarm(300)
 server = http.server.ThreadingHTTPServer(("127.0.0.1", 0), Handler)
+address = f"http://127.0.0.1:{server.server_port}/"
 threading.Thread(target=server.serve_forever, daemon=True).start()
 failures = []
 with tempfile.TemporaryDirectory(ignore_cleanup_errors=True) as profile:
     with contextlib.closing(Browser(profile)) as browser:
         for case in CASES:
-            with contextlib.closing(Phone(browser, f"http://127.0.0.1:{server.server_port}/")) as phone:
+            with contextlib.closing(Phone(browser, address)) as phone:
                 try:
                     case(phone)
                 except AssertionError as error:
