@@ -10,7 +10,7 @@ import ./rules/room { room_width }
 
 fn paint_actors(canvas: HTMLCanvasElement) {
   if fresh_pen(canvas) is some(pen) {
-    if play.level == :bedroom { draw_signs(pen, play.game) }
+    if play.level == :bedroom { draw_signs(pen, play.game, play.marks.won) }
     play.marks.draw(pen, play.game.seconds())
     draw_frame(pen, play.game)
   }

@@ -1,12 +1,13 @@
 import test_tabs { BrowserTab, wait }
 import ./player {
-  choose_room, color_in, hold_key, number, open_game, pixel_in, reach_first_balloon,
+  choose_room, color_in, figure, hold_key, number, open_game, pixel_in, reach_first_balloon,
 }
 import ./rules/foam { Piece, place_on_fur }
 import ./rules/game { Game }
 import ./rules/referee { place_of }
 import ./rules/vector { Vector }
 import ./twin { Turn, Twin, first_climb, leap_right }
+import ./wins { win }
 
 with test_tabs
 
@@ -30,6 +31,18 @@ test "the cat, the balloons and the foam are drawn where the rules have them" {
   tab.press("space")
   wait(5100ms)
   expect color_in(tab, "#actors", 805, 595) == "clear"
+}
+
+test "the bedroom's signs fade after a win that's quicker than they are" {
+  set_time_limit(120s)
+  var twin = Twin(:bedroom)
+  wait(50ms)
+  expect color_in(twin.tab, "#actors", 1090, 190) == "#fff4de"
+
+  twin = Twin.in_tab(twin.tab, :bedroom)
+  win(edit twin, :bedroom)
+  expect figure(twin.tab, "time") == "3.9 s"
+  expect color_in(twin.tab, "#actors", 1090, 190) == "clear"
 }
 
 test "the balloons glow only while she could hold one" {

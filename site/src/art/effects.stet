@@ -9,7 +9,8 @@ const lifetime = 0.9
 // A mark with no event is a dot in her trail.
 data Mark { event: Event?, place: Vector, made: F64 }
 
-pub type Effects { marks: List<Mark> = [] }
+// `won` is when she reached the wardrobe, in the game's seconds.
+pub type Effects { marks: List<Mark> = [], pub readonly won: F64? = none }
 
 pub fn Effects.new() -> Effects { Effects {} }
 
@@ -18,6 +19,7 @@ pub fn Effects.follow(edit self, game: Game, events: [Event]) {
   (place, made) = (game.scene.cat.center(), game.seconds())
   @marks.retain(mark => made - mark.made < lifetime)
   for event in events { @marks.push(Mark { event, place, made }) }
+  if events.has(:arrived) { @won = made }
   is_flying = not game.scene.cat.is_on_ground and game.hold is not :hanging(_)
   if is_flying and game.ticks % 4 == 0 { @marks.push(Mark { event: none, place, made }) }
 }

@@ -6,8 +6,10 @@ import ./pen { Pen }
 
 const seconds_shown = 5.0
 
-pub fn draw_signs(pen: Pen, game: Game) {
-  opacity = min(seconds_shown - F64(game.clock) * tick, 1.0)
+// The clock stops when she wins, so from then on they fade by the time since `won`.
+pub fn draw_signs(pen: Pen, game: Game, won: F64?) {
+  since_win = game.seconds() - (won else game.seconds())
+  opacity = min(seconds_shown - F64(game.clock) * tick, 1.0) - since_win
   if opacity <= 0.0 { return }
   for (point, text) in signs_for(game) {
     pen.at(point, () => {
