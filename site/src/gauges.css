@@ -1,6 +1,6 @@
 .gauges {
   display: grid;
-  grid-template-columns: minmax(7.5rem, 3fr) minmax(0, 9fr) minmax(13.5rem, 4fr) 8rem;
+  grid-template-columns: minmax(7.5rem, 3fr) minmax(0, 9fr) minmax(13.5rem, 4fr) 9rem;
   gap: 8px;
   font-variant-numeric: tabular-nums;
 }
@@ -43,6 +43,14 @@ p span {
   --color: var(--ginger);
 }
 
+/* After a very long climb, the word gives way to the figure. */
+.time small {
+  display: block;
+  margin: 0;
+  overflow: hidden;
+  color: inherit;
+}
+
 .bar {
   position: relative;
   height: 10px;
@@ -79,14 +87,27 @@ i {
 }
 
 @container (max-width: 48rem) {
-  .gauges { grid-template-columns: 5fr 11.5fr 6.5fr 4.5fr; gap: 4px; }
+  .gauges { grid-template-columns: 9fr 19fr 11.5fr 9.5fr; gap: 4px; }
   .gauge { min-width: 0; padding: 3px 8px 7px; }
   p { font-size: 0.68rem; }
   small { display: none; }
 }
 
 @media (max-width: 40rem) and (orientation: portrait) {
-  .gauges { grid-template-columns: 5.5fr 6.5fr 4.5fr; }
+  .gauges { grid-template-columns: 9fr 11fr 9fr; }
   .grip { grid-area: 2 / 1 / auto / -1; }
   .grip p { font-size: 0.85rem; }
+}
+
+/* The smallest phones need smaller figures, to fit a long time and a lot of foam. */
+@media (max-width: 24rem) {
+  .gauge { padding-inline: 5px; }
+  .gauge:not(.grip) b { font-size: 1em; }
+}
+
+@container (max-width: 37rem) {
+  @media (orientation: landscape) {
+    .gauge { padding-inline: 5px; }
+    b { font-size: 1em; }
+  }
 }

@@ -1,4 +1,5 @@
-import test_tabs { BrowserTab, css, wait }
+import test_tabs { BoundingBox, BrowserTab, css, wait }
+import ./phones { is_within, open_phone, screens }
 import ./player { color_in, figure, hold_key, number, open_game, reach_first_balloon }
 import ./rules/game { Game }
 import ./rules/referee { grip_by_hand, weight_by_hand, worn_by_hand }
@@ -130,4 +131,23 @@ test "every frame shows the exact figures while she's smothered, and when a radi
   expect figure(twin.tab, "worn") == "47 on her"
   twin.play([Turn { steer: :right, frames: 40 }], expect_exact_figures)
   expect figure(twin.tab, "worn") == "0 on her"
+}
+
+test "on any screen, a long time fits inside its gauge, and keeps off its edges" {
+  set_time_limit(120s)
+  tab = open_phone(390, 664)
+  tab.set_frame_rate(10)
+  tab.press("space")
+  wait(10s)
+  expect figure(tab, "time").size == "10.0 s".size
+  for (width, height) in screens {
+    tab.resize(width, height)
+    gauge = tab.bounding_box(css(".time"))
+    inside = BoundingBox { ..gauge, x: gauge.x + 5.0, width: gauge.width - 10.0 }
+    time = tab.bounding_box(css("#time"))
+    expect is_within(time, inside) and not tab.overflows_horizontally(css(".time small"))
+
+    // There's room for another digit too, so "100.0 s" needn't be waited for.
+    expect is_within(BoundingBox { ..time, width: time.width * 1.21 }, inside)
+  }
 }
