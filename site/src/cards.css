@@ -24,6 +24,11 @@ h2, p {
   margin: 0;
 }
 
+#news {
+  color: var(--static);
+  font-weight: bold;
+}
+
 footer {
   display: flex;
   justify-content: center;

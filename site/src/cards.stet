@@ -26,6 +26,13 @@ table verdict(foam: Size) -> Str {
   else    => "Ready for shipping"
 }
 
+table news_text(is_fastest: Bool, is_roundest: Bool) -> Str? {
+  true  | true  => "New fastest and roundest!"
+  true  | false => "New fastest!"
+  false | true  => "New roundest!"
+  false | false => none
+}
+
 view FinishCard(finish: Finish) {
   wardrobe = play.game.scene.room.wardrobe
 
@@ -36,6 +43,9 @@ view FinishCard(finish: Finish) {
     </p>
     if saved.bests.best(play.level) is some(best) {
       <p id="best" class="muted">{best_text(best)}</p>
+    }
+    if news_text(play.news.is_fastest, play.news.is_roundest) is some(text) {
+      <p id="news">{text}</p>
     }
     if play.level.next() is none { <p>"That was the last wardrobe. The van can wait."</p> }
     <footer>

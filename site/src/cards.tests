@@ -1,6 +1,6 @@
 import test_tabs { BoundingBox, BrowserTab, css }
 import ./phones { is_within, open_phone, screens }
-import ./player { figure }
+import ./player { figure, open_game, win_bedroom }
 import ./twin { Twin }
 import ./wins { win }
 import ./rules/house { Level }
@@ -73,4 +73,21 @@ test "on every screen, the whole of the pause card is in view" {
     tab.resize(width, height)
     _ = checked_card(tab, width, height)
   }
+}
+
+test "the finish card says which records are new" {
+  set_time_limit(120s)
+  (stood, news) = each(
+    (`{"fewest_ticks": 900, "most_foam": 12}`, "New fastest!"),
+    (`{"fewest_ticks": 600, "most_foam": 8}`, "New roundest!"),
+    (`{"fewest_ticks": 600, "most_foam": 9}`, ""),
+    (`null`, "New fastest and roundest!"),
+  )
+  tab = open_game()
+
+  // It's another tab that set the record, and this one hasn't heard of it.
+  tab.store(:local, "records", `{"rooms": {"bedroom": ` + stood + `}}`, is_heard: false)
+  win_bedroom(tab)
+  expect figure(tab, "result") == "On the wardrobe in 5.8 s, wearing 9 pieces of foam."
+  expect figure(tab, "news") == news
 }

@@ -1,10 +1,10 @@
 // The figures above the room.
 import ./play
 import ./rules/attraction { full_charge }
-import ./rules/room { ticks_per_second }
+import ./rules/records { whole_tenths }
 
-pub fn clock_text(ticks: Int) -> Text {
-  tenths = ticks * 10 / ticks_per_second
+pub fn clock_text(ticks: Size) -> Text {
+  tenths = whole_tenths(ticks)
   "{tenths / 10}.{tenths % 10} s"
 }
 

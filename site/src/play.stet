@@ -3,6 +3,7 @@ import ./art/effects { Effects }
 import ./input { Button, Input }
 import ./rules/game { Event, Game }
 import ./rules/house { Level }
+import ./rules/records { NewRecords }
 import ./rules/room { tick }
 import ./saved
 import ./sound { make_noise }
@@ -15,6 +16,9 @@ pub var game = Game(@level.room())
 pub var marks = Effects()
 pub var held = Input()
 pub var is_paused = false
+
+// The records that the latest win set.
+pub var news = NewRecords {}
 
 // Time that has passed on the screen, but doesn't yet add up to a tick.
 var spare_seconds = 0.0
@@ -40,7 +44,7 @@ pub fn advance(seconds: F64) {
 
 fn respond_to(event: Event) {
   make_noise(event, @game.scene.foam.worn())
-  if event == :arrived and @game.finish is some(finish) { saved.add_finish(@level, finish) }
+  if event == :arrived and @game.finish is some(finish) { @news = saved.add_finish(@level, finish) }
 }
 
 pub fn press(source: Str, button: Button) {

@@ -2,10 +2,32 @@
 import json { Json }
 import ./game { Finish }
 import ./house { Level }
+import ./room { ticks_per_second }
 
 // These pull against each other, so they usually come from different climbs.
 pub data Best { fewest_ticks: Size, most_foam: Size }
 Best is Json
+
+// A time as it's shown.
+pub fn whole_tenths(ticks: Size) -> Size { ticks / (ticks_per_second / 10) }
+
+// Two times that are shown alike are a tie, whatever their ticks.
+pub fn beats(finish: Finish, ticks: Size) -> Bool {
+  claim result == (finish.ticks * 10 / 120 < ticks * 10 / 120)
+
+  whole_tenths(finish.ticks) < whole_tenths(ticks)
+}
+
+// Which of a room's records a climb has set.
+pub data NewRecords { is_fastest: Bool = false, is_roundest: Bool = false }
+
+pub fn NewRecords.new(finish: Finish, stood: Best?) -> NewRecords {
+  best = stood else return NewRecords { is_fastest: true, is_roundest: true }
+  NewRecords {
+    is_fastest: beats(finish, best.fewest_ticks),
+    is_roundest: finish.foam > best.most_foam,
+  }
+}
 
 // A room is saved under its name, so that rooms can be added or reordered.
 pub type Records { rooms: Map<Text, Best> = Map() }
