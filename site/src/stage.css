@@ -15,6 +15,25 @@ canvas {
   object-position: inherit;
 }
 
+/* It's level with the top of the wardrobe, and has the color of the glow there. */
+.arrow {
+  position: absolute;
+  display: grid;
+  place-items: center;
+  width: 2.25rem;
+  height: 2.25rem;
+  translate: 0 -50%;
+  border-radius: 50%;
+  background: #f0c469;
+  box-shadow: 0 0 16px #ffdc82;
+  color: #27190c;
+  font-size: 1.4rem;
+  opacity: 0.9;
+}
+
+.left { left: 6px; }
+.right { right: 6px; }
+
 /* On a phone, the finish card may reach past the floor. */
 @media (pointer: coarse) {
   .stage { overflow: visible; }

@@ -1,12 +1,14 @@
 // The room on the screen. The backdrop never changes, and what moves is on a canvas over it.
 import browser
+import icons { Icon }
+import page
 import ./art/frame { draw_frame }
 import ./art/furniture { draw_backdrop }
 import ./art/pen { fresh_pen, keep_painted }
 import ./art/signs { draw_signs }
 import ./cards { Cards }
 import ./play
-import ./rules/room { room_width }
+import ./rules/room { room_height, room_width }
 
 fn paint_actors(canvas: HTMLCanvasElement) {
   if fresh_pen(canvas) is some(pen) {
@@ -31,7 +33,27 @@ fn pan() -> F64 {
   (play.game.scene.cat.feet.x / room_width * 200.0 - 50.0).clamp(0, 100)
 }
 
+type Side = left | right
+
+// Where the wardrobe is, if none of it is among the `width_shown` units that are in view.
+fn way_to_wardrobe(width_shown: F64) -> Side? {
+  wardrobe = play.game.scene.room.wardrobe
+  left = (room_width - width_shown) * pan() / 100.0
+  if wardrobe.right <= left { return :left }
+  if wardrobe.left >= left + width_shown { :right } else { none }
+}
+
 pub view Stage() {
+  var width_shown = room_width
+
+  task measure {
+    await page.watch_rect(".stage", found => {
+      if found is some(box) and box.height > 0.0 {
+        @width_shown = room_height * box.width / box.height
+      }
+    })
+  }
+
   <div class="stage" style.object-position="{pan()}% 50%">
     <canvas
       id="backdrop"
@@ -49,6 +71,16 @@ pub view Stage() {
       aria-label="{play.level.title}, with a cat, balloons, foam and a tall wardrobe"
       on.mount={await animate(element)}
     ></canvas>
+    if way_to_wardrobe(@width_shown) is some(side) {
+      <div
+        class="arrow {side.name}"
+        role="img"
+        aria-label="The wardrobe is to the {side.name}"
+        style.top="{play.game.scene.room.wardrobe.top / room_height * 100.0}%"
+      >
+        <Icon name={if side == :left { icons.arrow_left } else { icons.arrow_right }}/>
+      </div>
+    }
     <Cards/>
   </div>
 }

@@ -1,9 +1,12 @@
-import test_tabs { BrowserTab, wait }
+import test_tabs { BrowserTab, css, wait }
+import ./phones { is_within, open_phone }
 import ./player {
   choose_room, color_in, figure, hold_key, number, open_game, pixel_in, reach_first_balloon,
 }
+import ./rules/cat { Steer }
 import ./rules/foam { Piece, place_on_fur }
 import ./rules/game { Game }
+import ./rules/house { Level }
 import ./rules/referee { place_of }
 import ./rules/vector { Vector }
 import ./twin { Turn, Twin, first_climb, leap_right }
@@ -198,4 +201,31 @@ test "a balloon in a draft is drawn where it pulls from" {
   })
 
   expect twin.game.scene.balloons[1].center.x > 500.0
+}
+
+test "on an upright phone, an arrow points to the wardrobe just while none of it is in view" {
+  set_time_limit(120s)
+  (level, way) = each((Level.bedroom, Steer.right), (Level.laundry, Steer.left))
+  var twin = Twin.in_tab(open_phone(390, 664), level)
+  stage = twin.tab.bounding_box(css(".stage"))
+  expect is_within(twin.tab.bounding_box(css(".arrow")), stage)
+
+  // She's in the middle of the view when she's in the middle of the room, and it's at an end when
+  // she's within 320 of that.
+  shown = 720.0 * stage.width / stage.height
+  var seen = Set<Bool>()
+  twin.play([Turn { steer: way, frames: 36 }], (tab, game) => {
+    left = (1280.0 - shown) * ((game.scene.cat.feet.x - 320.0) / 640.0).clamp(0, 1)
+    is_in_view = if way == :left { left < 250.0 } else { left + shown > 1030.0 }
+    expect tab.count(css(".arrow")) == if is_in_view { 0 } else { 1 }
+    expect is_in_view or tab.name_of(css(".arrow")) == "The wardrobe is to the {way.name}"
+    seen.add(is_in_view)
+  }, stride: 2)
+
+  expect seen.size == 2
+
+  twin.tab.press("r")
+  twin.tab.resize(664, 390)
+  wait(100ms)
+  expect twin.tab.count(css(".arrow")) == 0
 }
