@@ -14,15 +14,13 @@ const shadow = "rgb(20 10 30 / 0.2)"
 pub fn draw_backdrop(pen: Pen, level: Level) {
   room = level.room()
   draw_walls(pen, level)
-  pen.at(corner_of(room.wardrobe), () => draw_wardrobe(pen, room.wardrobe))
-  for piece in room.furniture { pen.at(corner_of(piece.ledge), () => draw_piece(pen, piece)) }
-  for rug in room.rugs { pen.at(corner_of(rug), () => draw_rug(pen, rug)) }
+  pen.at(room.wardrobe.corner(), () => draw_wardrobe(pen, room.wardrobe))
+  for piece in room.furniture { pen.at(piece.ledge.corner(), () => draw_piece(pen, piece)) }
+  for rug in room.rugs { pen.at(rug.corner(), () => draw_rug(pen, rug)) }
   for radiator in room.radiators {
     pen.at(radiator.foot - Vector(radiator_width / 2.0, radiator_height), () => draw_radiator(pen))
   }
 }
-
-fn corner_of(ledge: Ledge) -> Vector { Vector(ledge.left, ledge.top) }
 
 fn draw_piece(pen: Pen, piece: Furniture) {
   (width, height) = (piece.ledge.width(), floor_y - piece.ledge.top)

@@ -34,6 +34,7 @@ pub data Ledge { left: F64, right: F64, top: F64 = floor_y } where 0.0 <= top <=
 pub fn Ledge.spans(self, x: F64) -> Bool { @left <= x <= @right }
 pub fn Ledge.is_under(self, feet: Vector) -> Bool { @spans(feet.x) and @top == feet.y }
 pub fn Ledge.width(self) -> F64 { @right - @left }
+pub fn Ledge.corner(self) -> Vector { Vector(@left, @top) }
 pub fn Ledge.middle(self) -> F64 { (@left + @right) / 2.0 }
 
 // For claims, which mustn't share `is_under` with the code.
