@@ -24,6 +24,7 @@ pub type Refusal =
   | wardrobe_place
   | on_wardrobe
   | drift_time
+  | nothing_above
 
 // `paper` is the room of the house whose wallpaper it has.
 pub data Layout { paper: Level, things: List<Thing> } where refusal_of(things) is none
@@ -41,8 +42,8 @@ pub fn refusal_of(things: [Thing]) -> Refusal? {
   }
 
   if things.sum(thing => thing.pieces()) > most_foam { return :too_much_foam }
-  if not things.all(thing => is_supported(thing, things)) { return :unsupported }
   if things.any(thing => things.any(other => is_on_wardrobe(thing, other))) { return :on_wardrobe }
+  if not things.all(thing => is_supported(thing, things)) { return :unsupported }
   none
 }
 
@@ -65,7 +66,7 @@ fn refusal_alone(thing: Thing) -> Refusal? {
   if thing.kind() == :wardrobe and gap > widest_gap { :wardrobe_place } else { none }
 }
 
-fn refusal_of_shape(shape: Shape) -> Refusal? {
+pub fn refusal_of_shape(shape: Shape) -> Refusal? {
   match shape {
     // The house has wardrobes of these two widths, and a player can't change that.
     :wardrobe(width) if width != 210 and width != 220 => :wardrobe_size
@@ -86,7 +87,7 @@ fn is_supported(thing: Thing, things: [Thing]) -> Bool {
   things.get(index) is some(piece) and piece.spans(thing) and piece.y == thing.y
 }
 
-// This can only happen on furniture that's level with the wardrobe, and runs into it.
+// Standing on furniture that's level with the wardrobe, and runs into it, counts too.
 fn is_on_wardrobe(thing: Thing, wardrobe: Thing) -> Bool {
   wardrobe.kind() == :wardrobe
     and thing.kind().stands

@@ -44,7 +44,7 @@ test refusal_with {
   :rug(230), 790, 350, 2                         => :unsupported
   :rug(100), 800, 360, 2                         => :unsupported
   :rug(100), 800, 350, 9                         => :unsupported
-  :rug(100), 1050, 350, 1                        => :unsupported
+  :rug(100), 1050, 350, 1                        => :on_wardrobe
   :radiator, 40, 650, none                       => none
   :radiator, 30, 650, none                       => :outside
   :radiator, Int.max_value(), 650, none          => :outside

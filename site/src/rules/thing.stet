@@ -80,6 +80,10 @@ pub fn Bounds.is_in_room(self) -> Bool {
   0 <= @left and @right <= right_wall and 0 <= @top and @bottom <= floor
 }
 
+pub fn Bounds.overlaps(self, other: Bounds) -> Bool {
+  @left < other.right and other.left < @right and @top < other.bottom and other.top < @bottom
+}
+
 // Whether it's a piece of furniture that's under the whole width of `other`, at whatever height.
 pub fn Thing.spans(self, other: Thing) -> Bool {
   @shape is :furniture(_, width)
