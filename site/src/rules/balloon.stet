@@ -1,6 +1,6 @@
 // A balloon bobs about its mooring, and gives way when a cat lands on it.
 import math { tau }
-import ./room { Mooring, tick }
+import ./room { Mooring, is_in_room, kept_in_room, tick }
 import ./vector { Vector }
 
 pub const balloon_radius = 40.0
@@ -14,9 +14,16 @@ pub fn Balloon.new(mooring: Mooring) -> Balloon { Balloon { mooring, center: moo
 
 // `tug` is how far a cat is dragging it from where it would float.
 pub fn Balloon.float(edit self, seconds: F64, tug: Vector) {
+  claim is_in_room(@center)
+
   stretch = resting_place(@mooring, seconds) + tug - @center
   @velocity += (stretch * stiffness - @velocity * damping) * tick
-  @center += @velocity * tick
+
+  // A quick drift overshoots, and a cat knocks it about, so it may bump into a wall.
+  wanted = @center + @velocity * tick
+  @center = kept_in_room(wanted, balloon_radius)
+  if @center.x != wanted.x { @velocity.x = 0.0 }
+  if @center.y != wanted.y { @velocity.y = 0.0 }
 }
 
 fn resting_place(mooring: Mooring, seconds: F64) -> Vector {

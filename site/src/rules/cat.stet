@@ -94,7 +94,9 @@ fn Cat.launch(edit self, velocity: Vector) {
 // Moves her by gravity and `pull` for a tick. Returns true if she bounced off a ledge.
 pub fn Cat.fall(edit self, pull: Vector, foam: Size, room: Room) -> Bool {
   @velocity += (pull + Vector(0.0, gravity)) * tick
-  from = @feet.y
+
+  // If she has grown too round to fit between a ledge and the ceiling, she's squeezed off it.
+  from = max(@feet.y, 2.0 * @radius)
   @move_between_walls(bounciness_with(foam))
 
   top = room.landing(@feet.x, from, @feet.y) else {

@@ -57,10 +57,14 @@ pub fn Foam.new(spills: [Spill]) -> Foam {
   require spills.sum(spill => spill.pieces) <= most_pieces
   claim result.pieces.size == spills.sum(spill => spill.pieces) and result.worn() == 0
 
-  var pieces = List<Piece>()
+  var pieces = List<Piece>(), heaps = Heaps()
   for spill in spills {
     for index in 0..spill.pieces {
-      pieces.push(:resting(kept_in_room(place_in_heap(spill.foot, index), piece_radius)))
+      place = kept_in_room(place_in_heap(spill.foot, index), piece_radius)
+
+      // Where a player has built two heaps in one place, the second works its way out.
+      pieces.push(if heaps.is_filled(place) { :flying(place, Vector {}) } else { :resting(place) })
+      heaps.fill(place)
     }
   }
 

@@ -32,7 +32,7 @@ pub fn Heaps.supports(self, point: Vector, room: Room) -> Bool {
 }
 
 // The walls count as filled, so that a heap can lean on one.
-fn Heaps.is_filled(self, point: Vector) -> Bool {
+pub fn Heaps.is_filled(self, point: Vector) -> Bool {
   point.x < 0.0 or point.x >= room_width or @filled.has(cell_number(point))
 }
 

@@ -1,9 +1,12 @@
 import random
 import ./cat { Steer }
+import ./changes { Change, changed, random_layout }
 import ./game { Controls, Event, Game }
 import ./heaps { cell_middle }
+import ./layout { Layout }
 import ./referee { place_of, refereed_step }
 import ./room { ticks_per_second }
+import ./thing { Drift }
 
 // The things that a player does, using nothing but the controls.
 type Move =
@@ -177,4 +180,67 @@ test "long play from every stage of every room keeps the rules, and its foam the
 
   // Otherwise the referee would have had nothing to judge.
   expect [Event.caught, :slipped, :gathered_foam, :zapped].all(event => seen.has(event))
+}
+
+// A new room has the cat at 0 and the wardrobe at 1, and what's added follows those.
+fn built(changes: [Change]) -> Game {
+  var layout = Layout.empty()
+  for change in changes {
+    layout = changed(layout, change) catch _ { panic("it's refused") }
+  }
+
+  Game(layout.room())
+}
+
+test "a balloon that drifts quickly from wall to wall stays in the room" {
+  drift =
+    each(Drift { across: 1200, down: 0, seconds: 2 }, Drift { across: 0, down: 550, seconds: 2 })
+  var game = built([:add(:balloon(drift))])
+  game.play(:pause(6 * ticks_per_second))
+}
+
+test "a cat who grows too round for a shelf by the ceiling is squeezed off it" {
+  var changes: List<Change> = [
+    :add(:furniture(:shelf, 1280)), :set_height(2, 590), :drag(0, 0, -590),
+    :add(:rug(1280)), :drag(3, 0, -590),
+  ]
+  for index in 4..8 {
+    changes.extend([:add(:heap(36)), :drag(index, -2000, 0), :drag(index, index * 120, -590)])
+  }
+
+  var game = built(changes)
+  expect game.scene.cat.feet.y == 60.0
+  game.play(:rub(950.0, 100.0))
+  expect game.scene.foam.worn() > 13 and game.scene.cat.feet.y == 650.0
+}
+
+test "heaps that are built in one another spread out, so that no piece hides another" {
+  var game = built([:add(:heap(100)), :add(:heap(100)), :drag(2, -2000, 0), :drag(3, -2000, 0)])
+  game.expect_foam_to_settle()
+}
+
+test "she can wear all 200 pieces, and a radiator gives them all back" {
+  var game = built([
+    :add(:heap(100)), :add(:heap(100)), :add(:rug(1000)), :add(:radiator), :drag(5, 2000, 0),
+  ])
+  for x in [1000.0, 200.0, 1000.0, 200.0, 1000.0, 200.0] { game.play(:walk(x)) }
+  expect (game.scene.foam.worn(), game.scene.foam.loose()) == (200, 0)
+  game.play(:walk(1200.0))
+  game.expect_foam_to_settle()
+  expect (game.scene.foam.worn(), game.scene.foam.loose()) == (0, 200)
+}
+
+test "no play in a room that a player has built breaks a rule" (seed: u32) {
+  set_time_limit(120s)
+  var rng = random.new(seed)
+  var game = Game(random_layout(edit rng).room())
+  game.play(:pause(2))
+  expect game.finish is none
+
+  // She needs a charge before much can happen.
+  if game.scene.room.rugs.first_where(rug => rug.top == 650.0) is some(rug) {
+    for x in [rug.left, rug.right, rug.left, rug.right] { game.play(:walk(x.clamp(100, 1180))) }
+  }
+
+  for _ in 0..20 { _ = game.fidget(random_fidget(edit rng)) }
 }
