@@ -214,6 +214,16 @@ test "a cat who grows too round for a shelf by the ceiling is squeezed off it" {
   expect game.scene.foam.worn() > 13 and game.scene.cat.feet.y == 650.0
 }
 
+test "a leap at the wall from a balloon that's beside it rebounds" {
+  var game = built([:add(:rug(1280)), :add(:balloon(none)), :drag(3, -2000, 200)])
+  game.play(:rub(900.0, 300.0))
+  game.steer_until(Controls { steer: :left }, it => it.hold is :hanging(_))
+  for _ in 0..60 { _ = refereed_step(edit game, Controls { steer: :left }) }
+  game.press_jump()
+  expect refereed_step(edit game, Controls { steer: :left }).has(:jumped)
+  expect game.scene.cat.feet.x == 24.0
+}
+
 test "heaps that are built in one another spread out, so that no piece hides another" {
   var game = built([:add(:heap(100)), :add(:heap(100)), :drag(2, -2000, 0), :drag(3, -2000, 0)])
   game.expect_foam_to_settle()

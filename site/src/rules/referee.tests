@@ -65,7 +65,10 @@ fn check_steering(before: Game, after: Game, controls: Controls, events: [Event]
 
   expect after.scene.cat.facing == way
   if before.hold is :hanging(_) and events.has(:jumped) {
-    expect after.scene.cat.velocity.x * way > 0.0
+    // A leap at a wall that she's already touching has rebounded by the end of the tick.
+    to_wall = if way < 0.0 { after.scene.cat.feet.x } else { 1280.0 - after.scene.cat.feet.x }
+    is_at_wall = to_wall <= radius_by_hand(worn_by_hand(before.scene)) + 0.001
+    expect (after.scene.cat.velocity.x * way > 0.0) != is_at_wall
   }
 }
 
