@@ -25,6 +25,11 @@ main {
   padding: 10px 12px;
 }
 
+/* They keep off the pads. */
+.toasts {
+  --toasts-inset: 4rem 1rem auto auto;
+}
+
 .masthead {
   display: flex;
   align-items: center;

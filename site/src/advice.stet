@@ -2,23 +2,33 @@
 import widgets/dialog
 import widgets/shortcuts
 import ./commands
-import ./play
+import ./play { Place }
 import ./rules/attraction { Attraction, full_charge }
 import ./rules/game { Game }
-import ./rules/house { Level }
 import ./rules/scene { Scene }
 
-fn advice_for(game: Game, level: Level) -> Text {
+fn advice_for(game: Game, place: Place) -> Text {
   scene = game.scene
   if game.finish is not none { return "She isn't coming down." }
-  if game.clock == 0 { return level.idea }
+  if game.clock == 0 {
+    return if place is :house(level) { level.idea } else { "Find a way up the wardrobe." }
+  }
+
   if game.is_slipping() { return "Her grip is nearly down to her weight. Leap!" }
   if game.hold is not :free {
     return "She's holding on. Steer left or right, and jump to leap."
   }
 
-  if level == :attic and is_below_loft(scene) {
+  if place == :house(:attic) and is_below_loft(scene) {
     return "Get round with foam, and then keep jump held to bounce up to the loft."
+  }
+
+  if scene.room.rugs.is_empty() or scene.balloons.is_empty() {
+    return "Without both a rug and a balloon, she'll have to jump for it."
+  }
+
+  if is_smothered(scene) and scene.room.radiators.is_empty() {
+    return "The foam is smothering her grip, and there's no radiator."
   }
 
   if is_smothered(scene) {
@@ -41,7 +51,7 @@ fn is_below_loft(scene: Scene) -> Bool { scene.room.rugs.any(rug => rug.top < sc
 
 pub view Advice() {
   <div class="advice" class.finished={play.game.finish is not none}>
-    <p id="advice" role="status">{advice_for(play.game, play.level)}</p>
+    <p id="advice" role="status">{advice_for(play.game, play.place)}</p>
     <p class="keys"><kbd>"←"</kbd><kbd>"→"</kbd>" run "<kbd>"Space"</kbd>" jump"</p>
   </div>
 }

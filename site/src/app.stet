@@ -1,5 +1,7 @@
 // The Static Cat: rub up a charge, cling to the balloons, and reach the top of the wardrobe.
+import widgets/dialog
 import widgets/shortcuts
+import widgets/toasts
 import widgets/tooltips
 import ./advice { Advice, Help }
 import ./commands { Toolbar }
@@ -36,7 +38,10 @@ view Page() {
   <main class="dark" on.keydown={key_down(event)} on.keyup={key_up(event)}>
     <header class="masthead">
       <h1>"The " <em>"Static"</em> " Cat"</h1>
-      <p id="room">"{play.level.number()}. {play.level.title}"</p>
+      <p id="room">
+        if play.place is :house(level) { "{level.number()}. " }
+        {play.title}
+      </p>
       <Toolbar/>
     </header>
     <Gauges/>
@@ -45,6 +50,8 @@ view Page() {
     <TouchPad/>
     if commands.panel == :rooms { <RoomPicker on.close={commands.close_panel()}/> }
     if commands.panel == :help { <Help on.close={commands.close_panel()}/> }
+    <dialog.ConfirmDialog/>
+    <toasts.ToastList/>
     <tooltips.Tooltips/>
   </main>
 }

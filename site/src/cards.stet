@@ -5,7 +5,6 @@ import ./play
 import ./room_picker { best_text }
 import ./rules/game { Finish }
 import ./rules/room { room_width }
-import ./saved
 
 pub view Cards() {
   if play.is_paused {
@@ -41,17 +40,17 @@ view FinishCard(finish: Finish) {
     <p id="result">
       "On the wardrobe in {clock_text(finish.ticks)}, wearing {finish.foam.with_noun("piece")} of foam."
     </p>
-    if saved.bests.best(play.level) is some(best) {
+    if play.best is some(best) {
       <p id="best" class="muted">{best_text(best)}</p>
     }
     if news_text(play.news.is_fastest, play.news.is_roundest) is some(text) {
       <p id="news">{text}</p>
     }
-    if play.level.next() is none { <p>"That was the last wardrobe. The van can wait."</p> }
+    if play.place == :house(:attic) { <p>"That was the last wardrobe. The van can wait."</p> }
     <footer>
-      <button on.click={play.enter(play.level)}>"Play again"</button>
-      if play.level.next() is some(next) {
-        <button class="primary" autofocus on.click={play.enter(next)}>"Next room"</button>
+      <button on.click={play.enter(play.place)}>"Play again"</button>
+      if play.place is :house(level) and level.next() is some(next) {
+        <button class="primary" autofocus on.click={play.enter(:house(next))}>"Next room"</button>
       } else {
         <button class="primary" autofocus on.click={commands.run(:rooms)}>"See the house"</button>
       }

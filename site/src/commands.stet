@@ -29,7 +29,7 @@ pub fn shortcut_list() -> List<shortcuts.Command<Command>> {
 
 pub fn run(command: Command) {
   match command {
-    :restart => play.enter(play.level)
+    :restart => play.enter(play.place)
     :pause => if play.is_paused { play.resume() } else { play.pause() }
     :rooms => open(:rooms)
     :mute => saved.toggle_sound()

@@ -1,18 +1,39 @@
 // The game that's being played, and the buttons that are steering it.
 import ./art/effects { Effects }
 import ./input { Button, Input }
+import ./own_rooms
 import ./rules/game { Event, Game }
 import ./rules/house { Level }
+import ./rules/layout { Layout }
 import ./rules/records { NewRecords }
-import ./rules/room { tick }
+import ./rules/room { Room, tick }
 import ./saved
 import ./sound { make_noise }
 
 // A hidden tab gets no frames, so a longer gap than this many seconds counts as this.
 const longest_frame = 0.1
 
-pub var level = saved.bests.first_unfinished() else Level.bedroom
-pub var game = Game(@level.room())
+// A room of the player's has the layout that it had when she went in.
+pub type Place = house(Level) | own(id: Text, layout: Layout)
+
+pub fn Place.room(self) -> Room {
+  match self {
+    :house(level) => level.room()
+    :own(_, layout) => layout.room()
+  }
+}
+
+pub fn Place.paper(self) -> Level {
+  match self {
+    :house(level) => level
+    :own(_, layout) => layout.paper
+  }
+}
+
+fn usual_place() -> Place { :house(saved.bests.first_unfinished() else Level.bedroom) }
+
+pub var place = usual_place()
+pub var game = Game(@place.room())
 pub var marks = Effects()
 pub var held = Input()
 pub var is_paused = false
@@ -23,12 +44,33 @@ pub var news = NewRecords {}
 // Time that has passed on the screen, but doesn't yet add up to a tick.
 var spare_seconds = 0.0
 
-pub fn enter(next: Level) {
-  @level = next
+pub live title: Text = match @place {
+  :house(level) => level.title
+  :own(id, _) => own_rooms.all.get(id)?.name else ""
+}
+
+pub live best = match @place {
+  :house(level) => saved.bests.best(level)
+  :own(id, layout) => own_rooms.all.get(id)?.best_on(layout)
+}
+
+pub fn enter(next: Place) {
+  @place = next
   @game = Game(next.room())
   @marks = Effects()
   @spare_seconds = 0.0
   resume()
+}
+
+pub fn enter_own(id: Str) {
+  enter(if own_rooms.all.get(id) is some(room) { :own(id, room.layout) } else { usual_place() })
+}
+
+// A room may be changed or deleted while she's in it, by this tab or another.
+task follow_own_room {
+  restart on own_rooms.all
+
+  if @place is :own(id, layout) and own_rooms.all.get(id)?.layout != layout { enter_own(id) }
 }
 
 pub fn advance(seconds: F64) {
@@ -44,7 +86,12 @@ pub fn advance(seconds: F64) {
 
 fn respond_to(event: Event) {
   make_noise(event, @game.scene.foam.worn())
-  if event == :arrived and @game.finish is some(finish) { @news = saved.add_finish(@level, finish) }
+  if event == :arrived and @game.finish is some(finish) {
+    @news = match @place {
+      :house(level) => saved.add_finish(level, finish)
+      :own(id, layout) => own_rooms.add_finish(id, layout, finish)
+    }
+  }
 }
 
 pub fn press(source: Str, button: Button) {

@@ -10,7 +10,33 @@
   margin-block: 12px;
 }
 
-.rooms button {
+header {
+  display: flex;
+  align-items: center;
+  justify-content: space-between;
+}
+
+.tile {
+  display: grid;
+  grid-template: 1fr auto / minmax(0, 1fr);
+}
+
+.actions {
+  display: flex;
+  flex-wrap: wrap;
+}
+
+.actions button {
+  gap: 4px;
+  padding-inline: 6px;
+}
+
+strong {
+  overflow-wrap: anywhere;
+  white-space: pre-wrap;
+}
+
+.plain {
   display: grid;
   align-content: start;
   gap: 2px;
@@ -27,7 +53,7 @@ canvas {
   border-radius: var(--radius);
 }
 
-:is(button:hover, [aria-current="true"]) canvas {
+:is(.plain:hover, [aria-current="true"]) canvas {
   border-color: var(--ginger);
 }
 

@@ -12,7 +12,7 @@ import ./rules/room { room_height, room_width }
 
 fn paint_actors(canvas: HTMLCanvasElement) {
   if fresh_pen(canvas) is some(pen) {
-    if play.level == :bedroom { draw_signs(pen, play.game, play.marks.won) }
+    if play.place == :house(:bedroom) { draw_signs(pen, play.game, play.marks.won) }
     play.marks.draw(pen, play.game.seconds())
     draw_frame(pen, play.game)
   }
@@ -57,18 +57,23 @@ pub view Stage() {
   <div class="stage" style.object-position="{pan()}% 50%">
     <canvas
       id="backdrop"
-      key={play.level}
+      key={play.place}
       width="1920"
       height="1080"
       aria-hidden="true"
-      on.mount={await keep_painted(element, pen => draw_backdrop(pen, play.level))}
+      on.mount={
+        await keep_painted(
+          element,
+          pen => draw_backdrop(pen, play.place.room(), play.place.paper()),
+        )
+      }
     ></canvas>
     <canvas
       id="actors"
       width="1920"
       height="1080"
       role="img"
-      aria-label="{play.level.title}, with a cat, balloons, foam and a tall wardrobe"
+      aria-label="{play.title}, with a cat and a tall wardrobe"
       on.mount={await animate(element)}
     ></canvas>
     if way_to_wardrobe(@width_shown) is some(side) {

@@ -1,6 +1,6 @@
 // The things in a room that never move. Each is drawn from the top left corner of its ledge.
 import ../rules/house { Level }
-import ../rules/room { Furniture, Ledge, floor_y, radiator_height, radiator_width }
+import ../rules/room { Furniture, Ledge, Room, floor_y, radiator_height, radiator_width }
 import ../rules/vector { Vector }
 import ./pen { Pen }
 import ./walls { draw_walls }
@@ -11,9 +11,8 @@ const light_wood = "#b57b4b"
 const brass = "#f0c469"
 const shadow = "rgb(20 10 30 / 0.2)"
 
-pub fn draw_backdrop(pen: Pen, level: Level) {
-  room = level.room()
-  draw_walls(pen, level)
+pub fn draw_backdrop(pen: Pen, room: Room, paper: Level) {
+  draw_walls(pen, paper)
   pen.at(room.wardrobe.corner(), () => draw_wardrobe(pen, room.wardrobe))
   for piece in room.furniture { pen.at(piece.ledge.corner(), () => draw_piece(pen, piece)) }
   for rug in room.rugs { pen.at(rug.corner(), () => draw_rug(pen, rug)) }

@@ -8,6 +8,14 @@ import ./room { ticks_per_second }
 pub data Best { fewest_ticks: Size, most_foam: Size }
 Best is Json
 
+pub fn better_of(best: Best, other: Best?) -> Best {
+  so_far = other else best
+  Best {
+    fewest_ticks: min(so_far.fewest_ticks, best.fewest_ticks),
+    most_foam: max(so_far.most_foam, best.most_foam),
+  }
+}
+
 // A time as it's shown.
 pub fn whole_tenths(ticks: Size) -> Size { ticks / (ticks_per_second / 10) }
 
@@ -76,11 +84,7 @@ pub fn Records.add(edit self, level: Level, finish: Finish) {
 }
 
 fn Records.merge(edit self, name: Str, best: Best) {
-  so_far = @rooms.get(name) else best
-  @rooms[name] = Best {
-    fewest_ticks: min(so_far.fewest_ticks, best.fewest_ticks),
-    most_foam: max(so_far.most_foam, best.most_foam),
-  }
+  @rooms[name] = better_of(best, @rooms.get(name))
 }
 
 pub fn Records.first_unfinished(self) -> Level? {

@@ -1,0 +1,43 @@
+// Helpers for the tests of a player's own rooms.
+import json
+import test_tabs { BrowserTab, css, wait }
+import ./rules/game { Finish }
+import ./rules/house { Level }
+import ./rules/layout { Layout }
+import ./rules/own_room { Name, OwnRoom }
+
+// A copy of one of the house's rooms, which was won in this many seconds with 2 pieces.
+pub fn won_copy(name: Name, level: Level, seconds: Size) -> OwnRoom {
+  var room = OwnRoom(name, Layout.of_level(level))
+  room.add_finish(Layout.of_level(level), Finish { ticks: seconds * 120, foam: 2 })
+  room
+}
+
+pub fn save_text(tab: BrowserTab, number: Int, text: Str) {
+  tab.store_file("rooms/{number.zero_pad(15)}", text.bytes)
+}
+
+pub fn save_room(tab: BrowserTab, number: Int, room: OwnRoom) {
+  save_text(tab, number, json.encode(room))
+}
+
+pub fn open_house(tab: BrowserTab) {
+  if tab.count(css(".picker")) == 0 { tab.click("Choose a room") }
+}
+
+// Opens the house, and reads the name and the record of each of the player's rooms.
+pub fn own_rooms_shown(tab: BrowserTab) -> List<Text> {
+  open_house(tab)
+  tab.texts(css("#own .plain"))
+}
+
+pub fn in_house(tab: BrowserTab, button: Str) {
+  open_house(tab)
+  tab.click(button)
+}
+
+// The page's first frames are uneven, so a climb that has to be exact starts after those.
+pub fn start_afresh(tab: BrowserTab) {
+  wait(100ms)
+  tab.press("r")
+}

@@ -1,0 +1,53 @@
+// A room of the player's own. Its records are kept with its layout, so that they can't be parted.
+import json { Json }
+import ./game { Finish }
+import ./layout { Layout }
+import ./records { Best, better_of }
+
+pub const most_rooms = 30
+pub const longest_name = 30
+
+pub type Name = Text where it.char_count() <= longest_name and not it.is_blank()
+
+pub type OwnRoom {
+  pub readonly name: Name,
+  pub readonly layout: Layout,
+  pub readonly best: Best? = none,
+}
+
+pub OwnRoom is Json
+
+pub fn OwnRoom.new(name: Name, layout: Layout) -> OwnRoom {
+  claim result.best is none
+
+  OwnRoom { name, layout }
+}
+
+// A copy starts with no records. If the name has no room to say that it's a copy, it doesn't.
+pub fn OwnRoom.copy_of(name: Name, layout: Layout) -> OwnRoom {
+  claim result.best is none and result.layout == layout
+
+  OwnRoom(Name.of("Copy of {name}") else name, layout)
+}
+
+// The records for a climb of `played`, which another tab may since have changed.
+pub fn OwnRoom.best_on(self, played: Layout) -> Best? {
+  claim result == if played == @layout { @best } else { none }
+
+  if played == @layout { @best } else { none }
+}
+
+pub fn OwnRoom.add_finish(edit self, played: Layout, finish: Finish) {
+  claim @name == old @name and @layout == old @layout
+  claim if played != @layout { @best == old @best }
+  claim if played == @layout {
+    @best == Best {
+      fewest_ticks: min(finish.ticks, old @best?.fewest_ticks else finish.ticks),
+      most_foam: max(finish.foam, old @best?.most_foam else 0),
+    }
+  }
+
+  if played == @layout {
+    @best = better_of(Best { fewest_ticks: finish.ticks, most_foam: finish.foam }, @best)
+  }
+}
