@@ -25,6 +25,10 @@ main {
   padding: 10px 12px;
 }
 
+main.editing {
+  width: 100%;
+}
+
 /* They keep off the pads. */
 .toasts {
   --toasts-inset: 4rem 1rem auto auto;
@@ -50,6 +54,23 @@ h1 em {
   color: var(--muted-foreground);
 }
 
+/* A name is shown as it was typed, on one line. */
+.custom #room {
+  max-height: 1lh;
+  overflow: hidden;
+  text-overflow: ellipsis;
+  white-space: pre;
+}
+
+.room-buttons {
+  display: flex;
+  gap: 4px;
+}
+
+.room-buttons:empty {
+  display: none;
+}
+
 .toolbar {
   display: flex;
   margin-left: auto;
@@ -62,11 +83,20 @@ h1 em {
 @container (max-width: 48rem) {
   .masthead h1 { font-size: 1.15rem; }
   #room { font-size: 0.8rem; }
+
+  /* A player's room needs the title's place for its buttons. */
+  .custom { column-gap: 8px; }
+  .custom h1 { display: none; }
+  .room-buttons button { padding-inline: 8px; font-size: 0.8rem; }
 }
 
 @media (max-width: 40rem) and (orientation: portrait) {
   .masthead { display: grid; column-gap: 0; }
   .toolbar { grid-area: 1 / 2 / 3; }
+  main:has(.custom) { --name-line: 1rem; }
+  .custom { grid-template-columns: minmax(0, 1fr) auto; }
+  .custom #room { grid-area: 1 / 1 / auto / 3; }
+  .custom .toolbar { grid-area: 2 / 2; }
 }
 
 @media (max-width: 22rem) {

@@ -5,9 +5,12 @@ import widgets/toasts
 import widgets/tooltips
 import ./advice { Advice, Help }
 import ./commands { Toolbar }
+import ./editing
+import ./editor { Editor, editor_key_down }
 import ./gauges { Gauges }
 import ./input { button_for }
 import ./play
+import ./room_buttons { RoomButtons }
 import ./room_picker { RoomPicker }
 import ./stage { Stage }
 import ./touch_pad { TouchPad }
@@ -17,8 +20,9 @@ var listener = shortcuts.Listener()
 fn key_down(event: KeyEvent) {
   // A Mac doesn't report a key that's let go while Command is down.
   if event.meta { play.step_away() }
+  if editing.room is not none { editor_key_down(event) }
   if event.ctrl or event.alt or event.meta { return }
-  if button_for(event.code) is some(button) {
+  if editing.room is none and button_for(event.code) is some(button) {
     event.prevent_default()
 
     // A pause lets go of every key, so a repeat would pass for a fresh press.
@@ -35,23 +39,33 @@ fn key_up(event: KeyEvent) {
 }
 
 view Page() {
-  <main class="dark" on.keydown={key_down(event)} on.keyup={key_up(event)}>
-    <header class="masthead">
-      <h1>"The " <em>"Static"</em> " Cat"</h1>
-      <p id="room">
-        if play.place is :house(level) { "{level.number()}. " }
-        {play.title}
-      </p>
-      <Toolbar/>
-    </header>
-    <Gauges/>
-    <Stage/>
-    <Advice/>
-    <TouchPad/>
+  <main
+    class="dark"
+    class.editing={editing.room is not none}
+    on.keydown={key_down(event)}
+    on.keyup={key_up(event)}
+  >
+    if editing.room is some(room) { <Editor room={room}/> } else { <Playing/> }
     if commands.panel == :rooms { <RoomPicker on.close={commands.close_panel()}/> }
     if commands.panel == :help { <Help on.close={commands.close_panel()}/> }
     <dialog.ConfirmDialog/>
     <toasts.ToastList/>
     <tooltips.Tooltips/>
   </main>
+}
+
+view Playing() {
+  <header class="masthead" class.custom={play.place is not :house(_)}>
+    <h1>"The " <em>"Static"</em> " Cat"</h1>
+    <p id="room">
+      if play.place is :house(level) { "{level.number()}. " }
+      {play.title}
+    </p>
+    <div class="room-buttons"><RoomButtons/></div>
+    <Toolbar/>
+  </header>
+  <Gauges/>
+  <Stage/>
+  <Advice/>
+  <TouchPad/>
 }

@@ -1,6 +1,7 @@
 // Helpers for the tests of a player's own rooms.
 import json
 import test_tabs { BrowserTab, css, wait }
+import ./player { open_game }
 import ./rules/game { Finish }
 import ./rules/house { Level }
 import ./rules/layout { Layout }
@@ -14,7 +15,7 @@ pub fn won_copy(name: Name, level: Level, seconds: Size) -> OwnRoom {
 }
 
 pub fn save_text(tab: BrowserTab, number: Int, text: Str) {
-  tab.store_file("rooms/{number.zero_pad(15)}", text.bytes)
+  tab.store_file("rooms/{number.zero_pad(9)}", text.bytes)
 }
 
 pub fn save_room(tab: BrowserTab, number: Int, room: OwnRoom) {
@@ -40,4 +41,26 @@ pub fn in_house(tab: BrowserTab, button: Str) {
 pub fn start_afresh(tab: BrowserTab) {
   wait(100ms)
   tab.press("r")
+}
+
+// `button` is "New room", or one that copies a room.
+pub fn open_editor(button: Str) -> BrowserTab {
+  tab = open_game()
+  in_house(tab, button)
+  tab
+}
+
+// The left and the top of a part in the editor, in the room's units.
+pub fn corner(tab: BrowserTab, name: Str) -> (Int, Int) {
+  (board, part) = (tab.bounding_box(css(".board")), tab.bounding_box(name))
+  scale = 1280.0 / board.width
+  (
+    ((part.x - board.x) * scale).round().to_int_clamped(),
+    ((part.y - board.y) * scale).round().to_int_clamped(),
+  )
+}
+
+pub fn fill_in(tab: BrowserTab, field: Str, text: Str) {
+  tab.type(field, text)
+  tab.press("enter")
 }

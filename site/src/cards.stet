@@ -2,6 +2,7 @@
 import ./commands
 import ./gauges { clock_text }
 import ./play
+import ./room_buttons { RoomButtons }
 import ./room_picker { best_text }
 import ./rules/game { Finish }
 import ./rules/room { room_width }
@@ -48,11 +49,16 @@ view FinishCard(finish: Finish) {
     }
     if play.place == :house(:attic) { <p>"That was the last wardrobe. The van can wait."</p> }
     <footer>
-      <button on.click={play.enter(play.place)}>"Play again"</button>
-      if play.place is :house(level) and level.next() is some(next) {
-        <button class="primary" autofocus on.click={play.enter(:house(next))}>"Next room"</button>
+      if play.place is :house(level) {
+        <button on.click={play.enter(play.place)}>"Play again"</button>
+        if level.next() is some(next) {
+          <button class="primary" autofocus on.click={play.enter(:house(next))}>"Next room"</button>
+        } else {
+          <button class="primary" autofocus on.click={commands.run(:rooms)}>"See the house"</button>
+        }
       } else {
-        <button class="primary" autofocus on.click={commands.run(:rooms)}>"See the house"</button>
+        <button class="primary" autofocus on.click={play.enter(play.place)}>"Play again"</button>
+        <RoomButtons/>
       }
     </footer>
   </section>

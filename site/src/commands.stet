@@ -1,6 +1,7 @@
 // What the toolbar's buttons and the shortcut keys do.
 import icons { Icon }
 import widgets/shortcuts
+import ./editing
 import ./play
 import ./saved
 
@@ -24,7 +25,9 @@ fn open(next: Panel) {
 pub fn close_panel() { @panel = none }
 
 pub fn shortcut_list() -> List<shortcuts.Command<Command>> {
-  Command.all.map(id => shortcuts.Command { id, label: id.label, keys: id.keys })
+  Command.all
+    .filter(id => editing.room is none or id is not :restart | :pause)
+    .map(id => shortcuts.Command { id, label: id.label, keys: id.keys })
 }
 
 pub fn run(command: Command) {
@@ -51,7 +54,7 @@ pub view Toolbar() {
   </div>
 }
 
-view Tool(command: Command, icon: icons.Drawing, ...button) {
+pub view Tool(command: Command, icon: icons.Drawing, ...button) {
   <button
     class="ghost icon"
     aria-label={command.label}

@@ -12,9 +12,10 @@ live store = storage.records<OwnRoom>("rooms")
 
 pub live all = @store.all
 pub live is_loading = @store.is_loading
+pub live has_failed = @store.has_failed
 pub live unreadable = @store.unreadable.size
 
-// An id begins with the time that its room was made, so these are oldest first.
+// An id begins with a number that counts up, so these are oldest first.
 pub live ids = @all.keys().sorted()
 
 // Returns the room's id, or else says why it can't be kept.
@@ -24,9 +25,14 @@ pub fn add(room: OwnRoom) -> Text? {
     return none
   }
 
-  id = "{Clock.now().ms().zero_pad(15)}-{page.uuid()}"
+  latest = @ids.filter_map(id => id.cut('-').0.to_int()).max() else 0
+  id = "{(latest + 1).zero_pad(9)}-{page.uuid()}"
   @store.set(id, room)
   id
+}
+
+pub fn replace(id: Str, room: OwnRoom) {
+  if @all.get(id) != room { @store.set(id, room) }
 }
 
 pub fn delete(id: Str) { @store.remove(id) }

@@ -2,13 +2,12 @@
 import browser
 import icons { Icon }
 import widgets/dialog
-import ./art/frame { draw_frame }
-import ./art/furniture { draw_backdrop }
-import ./art/pen { Pen, keep_painted }
+import ./art/frame { draw_still }
+import ./art/pen { keep_painted }
+import ./editing
 import ./gauges { clock_text }
 import ./own_rooms
 import ./play { Place }
-import ./rules/game { Game }
 import ./rules/house { Level }
 import ./rules/layout { Layout }
 import ./rules/own_room { OwnRoom }
@@ -17,12 +16,6 @@ import ./saved
 
 pub fn best_text(best: Best) -> Text {
   "Fastest {clock_text(best.fewest_ticks)} · Roundest {best.most_foam.with_noun("piece")}"
-}
-
-fn draw_preview(pen: Pen, place: Place) {
-  room = place.room()
-  draw_backdrop(pen, room, place.paper())
-  draw_frame(pen, Game(room))
 }
 
 action ask_to_delete(id: Text, name: Text) {
@@ -41,14 +34,17 @@ action ask_to_delete(id: Text, name: Text) {
 
 pub view RoomPicker(on.close) {
   fn enter(place: Place) {
+    editing.close()
     play.enter(place)
     on.close()
   }
 
-  fn start(room: OwnRoom) {
-    play.enter_own(own_rooms.add(room) else return)
+  fn open_editor(id: Str) {
+    editing.open(id)
     on.close()
   }
+
+  fn start(room: OwnRoom) { open_editor(own_rooms.add(room) else return) }
 
   <dialog.Dialog class="picker" aria-label="The house" on.close={on.close()}>
     <h2>"The house"</h2>
@@ -96,6 +92,7 @@ pub view RoomPicker(on.close) {
           idea="Not won yet"
           on.enter={enter(:own(id, room.layout))}
         >
+          <Action label="Edit" name={room.name} icon={icons.pencil} on.click={open_editor(id)}/>
           <Action
             label="Copy"
             name={room.name}
@@ -132,7 +129,7 @@ view Tile(place: Place, title: Str, best: Best?, idea: Str, children: view(), on
         width="640"
         height="360"
         aria-hidden="true"
-        on.mount={await keep_painted(element, pen => draw_preview(pen, place))}
+        on.mount={await keep_painted(element, pen => draw_still(pen, place.room(), place.paper()))}
       ></canvas>
       <strong>{title}</strong>
       if best is some(records) {

@@ -43,7 +43,7 @@ canvas {
 @media (max-width: 40rem) and (orientation: portrait) {
   .stage {
     width: 100%;
-    max-height: max(57vw, 100dvh - 21rem);
+    max-height: max(57vw, 100dvh - 21rem - var(--name-line, 0rem));
     aspect-ratio: 1;
   }
 }

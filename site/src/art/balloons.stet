@@ -1,7 +1,7 @@
 // The balloons, and the drafts that carry some of them.
 import ../rules/balloon { Balloon, balloon_radius }
 import ../rules/game { Game }
-import ../rules/room { Mooring }
+import ../rules/room { Mooring, Room }
 import ../rules/vector { Vector }
 import ./pen { Pen, noise }
 
@@ -42,6 +42,23 @@ fn draw_draft(pen: Pen, mooring: Mooring, seconds: F64) {
         2,
         "rgb(255 255 255 / {opacity})",
       )
+    })
+  }
+}
+
+// For the editor: the way that each balloon will drift, and its ghost at the far end.
+pub fn draw_drifts(pen: Pen, room: Room) {
+  for index, mooring in room.moorings {
+    if mooring.drift == Vector {} { continue }
+    dots = (mooring.drift.length() / 20.0).to_int_clamped()
+    for dot in 1..dots {
+      place = mooring.home + mooring.drift * (F64(dot) / F64(dots))
+      pen.dot(place.x, place.y, 3, "#ffffffb0")
+    }
+
+    pen.at(mooring.home + mooring.drift, () => {
+      pen.fade(0.35)
+      draw_balloon(pen, Balloon(mooring), hues[index % hues.size], 0.0)
     })
   }
 }

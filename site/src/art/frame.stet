@@ -1,11 +1,13 @@
 // One frame of everything that moves, from the back to the front.
 import ../rules/game { Game }
-import ../rules/room { floor_y }
+import ../rules/house { Level }
+import ../rules/room { Room, floor_y }
 import ../rules/scene { Scene }
 import ./balloons { draw_balloons }
 import ./cat_figure { draw_cat }
 import ./field { draw_field, draw_spare_grip }
 import ./foam_pieces { draw_loose_foam }
+import ./furniture { draw_backdrop }
 import ./pen { Pen }
 
 pub fn draw_frame(pen: Pen, game: Game) {
@@ -15,6 +17,12 @@ pub fn draw_frame(pen: Pen, game: Game) {
   draw_spare_grip(pen, game)
   draw_loose_foam(pen, game.scene.foam)
   draw_cat(pen, game)
+}
+
+// A room before she has moved in it.
+pub fn draw_still(pen: Pen, room: Room, paper: Level) {
+  draw_backdrop(pen, room, paper)
+  draw_frame(pen, Game(room))
 }
 
 // Her shadow shows what she would land on.

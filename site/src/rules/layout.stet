@@ -54,6 +54,8 @@ fn refusal_alone(thing: Thing) -> Refusal? {
     return :wardrobe_size
   }
 
+  if thing.kind() == :furniture and thing.y >= floor { return :too_small }
+
   // A link can hold any number, so the place is checked before anything is added to it.
   if not (0 <= thing.x <= right_wall and 0 <= thing.y <= floor) { return :outside }
   bounds = thing.bounds()

@@ -51,7 +51,7 @@ test refusal_with {
   :heap(200), 600, 650, none                     => none
   :heap(201), 600, 650, none                     => :too_much_foam
   :heap(0), 600, 650, none                       => :empty_heap
-  :furniture(:boxes, 100), 600, 650, none        => :outside
+  :furniture(:boxes, 100), 600, 650, none        => :too_small
   :balloon(none), 900, 350, 2                    => :unsupported
   drifting(1200, 550, 2), 40, 50, none           => none
   drifting(1210, 550, 20), 40, 50, none          => :outside

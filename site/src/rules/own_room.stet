@@ -51,3 +51,16 @@ pub fn OwnRoom.add_finish(edit self, played: Layout, finish: Finish) {
     @best = better_of(Best { fewest_ticks: finish.ticks, most_foam: finish.foam }, @best)
   }
 }
+
+pub fn OwnRoom.renamed(self, name: Name) -> OwnRoom {
+  claim result.name == name and result.layout == @layout and result.best == @best
+
+  OwnRoom { ..self, name }
+}
+
+pub fn OwnRoom.rebuilt(self, layout: Layout) -> OwnRoom {
+  claim result.name == @name and result.layout == layout
+  claim result.best == if layout == @layout { @best } else { none }
+
+  OwnRoom { ..self, layout, best: @best_on(layout) }
+}

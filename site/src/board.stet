@@ -1,0 +1,77 @@
+// The whole room in the editor, standing still, with a button over each part of it.
+import browser
+import ./art/balloons { draw_drifts }
+import ./art/frame { draw_still }
+import ./art/pen { keep_painted }
+import ./editing { Part }
+import ./rules/layout { Layout }
+import ./rules/room { room_height, room_width }
+import ./rules/thing { Bounds, Thing, floor }
+import ./words { name_in }
+
+pub fn name_of(layout: Layout, part: Part) -> Text {
+  name = name_in(layout, part.index)
+  if part.is_second_place { "{name}'s second place" } else { name }
+}
+
+// Where a part is seen.
+fn outline_of(layout: Layout, part: Part) -> Bounds {
+  thing = layout.things[part.index]
+  bounds = thing.bounds()
+  match thing.shape {
+    :balloon(drift) => {
+      way = if part.is_second_place { drift } else { none }
+      (x, y) = (thing.x + (way?.across else 0), thing.y + (way?.down else 0))
+      Thing { shape: :balloon(none), x, y }.bounds()
+    }
+    :rug(_) => Bounds { ..bounds, bottom: thing.y + if thing.y == floor { 35 } else { 15 } }
+    :furniture(:shelf, _) => Bounds { ..bounds, bottom: min(thing.y + 45, floor) }
+    :furniture(_, _) | :wardrobe(_) => Bounds { ..bounds, bottom: floor }
+    :cat | :radiator | :heap(_) => bounds
+  }
+}
+
+fn across(units: Int) -> F64 { 100.0 * F64(units) / room_width }
+fn down(units: Int) -> F64 { 100.0 * F64(units) / room_height }
+
+pub view Board(layout: Layout) {
+  task paint {
+    restart on layout
+
+    await next_draw()
+    canvas = document.element("canvas#plan")
+    await keep_painted(canvas, pen => {
+      draw_still(pen, layout.room(), layout.paper)
+      draw_drifts(pen, layout.room())
+    })
+  }
+
+  <div class="board" role="group" aria-label="The room">
+    <canvas id="plan" width="1920" height="1080" aria-hidden="true"></canvas>
+    for part in editing.parts key part {
+      if part.index < layout.things.size { <Handle layout={layout} part={part}/> }
+    }
+  </div>
+}
+
+view Handle(layout: Layout, part: Part) {
+  live box = outline_of(layout, part)
+
+  <button
+    class="plain handle"
+    aria-label={name_of(layout, part)}
+    aria-pressed={editing.selected == part}
+    style.left="{across(@box.left)}%"
+    style.top="{down(@box.top)}%"
+    style.width="{across(@box.right - @box.left)}%"
+    style.height="{down(@box.bottom - @box.top)}%"
+    // The smaller of two is in front, so that each can be picked.
+    style.z-index="{1_000_000 - (@box.right - @box.left) * (@box.bottom - @box.top)}"
+    on.click={editing.select(part)}
+    on.keydown={
+      if event.key.starts_with("Arrow") or event.key is "Delete" | "Backspace" {
+        editing.select(part)
+      }
+    }
+  ></button>
+}

@@ -1,0 +1,95 @@
+// The room that's open in the editor, and what's selected in it.
+import ./own_rooms
+import ./play
+import ./rules/changes { Change, changed }
+import ./rules/layout { Layout, Refusal }
+import ./rules/own_room { Name, OwnRoom }
+import ./rules/thing { Shape }
+import ./words { reason_for }
+
+// What can be picked up: a thing, or the second place of a balloon that drifts.
+pub data Part { index: Size, is_second_place: Bool = false }
+
+var id: Text? = none
+var choice: Part? = none
+
+// Why the latest change was refused.
+pub var reason: Text? = none
+
+pub live room = if @id is some(open_id) { own_rooms.all.get(open_id) } else { none }
+pub live parts = parts_of(@room?.layout else Layout.empty())
+pub live selected = @parts.first_where(part => part == @choice)
+
+fn parts_of(layout: Layout) -> List<Part> {
+  var found = List<Part>()
+  for index, thing in layout.things {
+    found.push(Part { index })
+    if thing.shape is :balloon(some(_)) { found.push(Part { index, is_second_place: true }) }
+  }
+
+  found
+}
+
+pub fn open(room_id: Str) {
+  play.step_away()
+  play.enter_own(room_id)
+  @id = room_id
+  select(none)
+}
+
+pub fn close() { @id = none }
+
+pub fn select(part: Part?) {
+  @choice = part
+  @reason = none
+}
+
+fn save(next: OwnRoom) {
+  own_rooms.replace(@id else return, next)
+  @reason = none
+}
+
+// Returns false if it's refused.
+pub fn make(change: Change) -> ignorable Bool {
+  current = @room else return false
+  layout = changed(current.layout, change) catch refusal {
+    @reason = reason_for(refusal)
+    return false
+  }
+
+  save(current.rebuilt(layout))
+  true
+}
+
+pub fn rename(text: Str) {
+  name = Name.of(text) else {
+    @reason = "A name has 1 to 30 characters."
+    return
+  }
+
+  if @room is some(current) { save(current.renamed(name)) }
+}
+
+pub fn add(shape: Shape) {
+  index = @room?.layout.things.size else return
+  if make(:add(shape)) { select(Part { index }) }
+}
+
+pub fn nudge(across: Int, down: Int) {
+  part = @selected else return
+  if part.is_second_place {
+    make(:move_drift(part.index, across, down))
+  } else {
+    make(:nudge(part.index, across, down))
+  }
+}
+
+// A balloon that loses its second place is still.
+pub fn remove() {
+  part = @selected else return
+  if part.is_second_place {
+    if make(:reshape(part.index, :balloon(none))) { select(Part { index: part.index }) }
+  } else if make(:remove(part.index)) {
+    select(none)
+  }
+}

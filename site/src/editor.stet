@@ -1,0 +1,84 @@
+// The screen on which a room is built.
+import icons { Icon }
+import ./board { Board }
+import ./commands { Tool }
+import ./editing
+import ./inspector { Inspector }
+import ./own_rooms
+import ./room_picker { best_text }
+import ./rules/layout { most_foam }
+import ./rules/own_room { OwnRoom }
+import ./rules/thing { Shape, grid }
+import ./words { noun_for }
+
+// The arrows and Delete work wherever the focus is, so a thing can be moved as soon as it's added.
+pub fn editor_key_down(event: KeyEvent) {
+  if event.in_text_field or event.ctrl or event.alt or event.meta { return }
+  if editing.selected is none { return }
+  step = if event.shift { 5 * grid } else { grid }
+  match event.key {
+    "ArrowLeft" => editing.nudge(-step, 0)
+    "ArrowRight" => editing.nudge(step, 0)
+    "ArrowUp" => editing.nudge(0, -step)
+    "ArrowDown" => editing.nudge(0, step)
+    "Delete" | "Backspace" => if not event.repeat { editing.remove() }
+    else => return
+  }
+
+  event.prevent_default()
+}
+
+pub view Editor(room: OwnRoom) {
+  live foam = room.layout.things.sum(thing => thing.pieces())
+
+  <div class="editor">
+    <header>
+      <Tool command={:rooms} icon={icons.house}/>
+      <input aria-label="Name" value={room.name[..]} on.change={editing.rename(value)}/>
+      <button class="primary" autofocus on.click={editing.close()}>
+        <Icon name={icons.play}/>"Play"
+      </button>
+    </header>
+    <div class="view">
+      <Board layout={room.layout}/>
+      <p id="hint" role="status" class.refused={editing.reason is not none}>
+        if editing.reason is some(reason) {
+          {reason}
+        } else if editing.selected is none {
+          "Add something, or pick up anything in the room."
+        } else {
+          "Drag it, or move it with the arrows."
+        }
+      </p>
+      <p class="facts">
+        <span id="best">
+          if room.best is some(best) { {best_text(best)} } else { "Not won yet" }
+        </span>
+        <span id="foam">"Foam {@foam} of {most_foam}"</span>
+        <span id="saved" role="status" class.refused={own_rooms.has_failed}>
+          if own_rooms.has_failed { "Couldn't be saved" } else { "Saved" }
+        </span>
+      </p>
+    </div>
+    <div class="tools">
+      <div class="palette" role="group" aria-label="Things to add">
+        <Add shape={:rug(300)} icon={icons.rectangle_horizontal}/>
+        <Add shape={:balloon(none)} icon={icons.balloon}/>
+        // A new heap is smaller if that's all the foam that's left.
+        <Add shape={:heap((most_foam - @foam).clamp(1, 9))} icon={icons.popcorn}/>
+        <Add shape={:radiator} icon={icons.heater}/>
+        <Add shape={:furniture(:boxes, 120)} icon={icons.package}/>
+        <Add shape={:furniture(:dresser, 160)} icon={icons.rows_3}/>
+        <Add shape={:furniture(:shelf, 200)} icon={icons.library}/>
+        <Add shape={:furniture(:cat_tree, 180)} icon={icons.tree_palm}/>
+      </div>
+      <Inspector layout={room.layout}/>
+    </div>
+  </div>
+}
+
+view Add(shape: Shape, icon: icons.Drawing) {
+  <button aria-label="Add {noun_for(shape).lower_ascii()}" on.click={editing.add(shape)}>
+    <Icon name={icon}/>"+ {noun_for(shape)}"
+  </button>
+}

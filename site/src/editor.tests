@@ -1,0 +1,120 @@
+import test_tabs { BoundingBox, BrowserTab, css, wait }
+import ./builder { corner, fill_in, in_house, open_editor, own_rooms_shown }
+import ./phones { is_within, open_phone, screens }
+import ./player { color_in, figure, hold_key, number }
+
+with test_tabs
+
+test "a new room has only the cat and a wardrobe, which stay, and it plays with no balloon" {
+  set_time_limit(120s)
+  tab = open_editor("New room")
+  expect tab.count(css(".handle")) == 2
+  for name in ["Cat", "Wardrobe"] {
+    tab.click(name)
+    tab.press("delete")
+    expect figure(tab, "hint") == "The {name.lower_ascii()} can be moved, but not removed."
+  }
+
+  tab.click("Add rug")
+  tab.click("Play")
+  hold_key(tab, "right", 1500ms)
+  expect number(tab, "charge") > 10 and figure(tab, "grip") == "0 g"
+  expect figure(tab, "advice") == "Without both a rug and a balloon, she'll have to jump for it."
+  tab.click("Edit")
+  expect corner(tab, "Cat") == (170, 590)
+}
+
+test "a 13th balloon and a 201st piece are refused, and a heap stops at the wall" {
+  set_time_limit(180s)
+  tab = open_editor("New room")
+  for _ in 0..13 { tab.click("Add balloon") }
+  expect figure(tab, "hint") == "A room can have at most 12 balloons."
+  expect tab.count(css(".handle")) == 14
+
+  for _ in 0..2 {
+    tab.click("Add foam")
+    fill_in(tab, "Pieces", "100")
+  }
+
+  for more in ["More pieces", "Add foam"] {
+    tab.click("Foam 2")
+    tab.click(more)
+    expect figure(tab, "hint") == "A room can have at most 200 pieces of foam."
+  }
+
+  fill_in(tab, "Pieces", "101")
+  expect tab.value("Pieces") == "100" and figure(tab, "foam") == "Foam 200 of 200"
+
+  // A heap of 100 is 19 pieces wide.
+  for _ in 0..25 { tab.press_in("Foam 2", "shift+right") }
+  expect corner(tab, "Foam 2") == (1090, 550)
+  expect figure(tab, "hint") == "Everything has to stay wholly inside the room."
+  tab.click("Play")
+  expect figure(tab, "loose") == "200 loose"
+}
+
+test "sizes snap, what's drawn follows them, and each change is there after a reload" {
+  set_time_limit(120s)
+  tab = open_editor("New room")
+  tab.click("Add boxes")
+  fill_in(tab, "Width", "296")
+  fill_in(tab, "Height", "204")
+  tab.click("Move left")
+  expect (tab.value("Width"), tab.value("Height")) == ("300", "200")
+  expect color_in(tab, "#plan", 850, 454) == "#c99c68"
+  for (field, typed) in [("Width", "4"), ("Height", "0"), ("Width", "9223372036854775807")] {
+    fill_in(tab, field, typed)
+    expect tab.count(css("#hint.refused")) == 1
+    expect (tab.value("Width"), tab.value("Height")) == ("300", "200")
+  }
+
+  tab.reload()
+  in_house(tab, "Edit My room")
+  expect corner(tab, "Boxes 1") == (570, 450)
+}
+
+test "a name is 1 to 30 characters, and typing it runs no shortcut" {
+  set_time_limit(120s)
+  tab = open_editor("New room")
+  tab.click("Cat")
+  fill_in(tab, "Name", "a small help, drawn up 🐈🐈🐈🐈🐈🐈🐈")
+  tab.press("left")
+  for name in ["", " ", "x".repeat(31)] {
+    fill_in(tab, "Name", name)
+    expect figure(tab, "hint") == "A name has 1 to 30 characters."
+  }
+
+  expect tab.value("Name") == "a small help, drawn up 🐈🐈🐈🐈🐈🐈🐈"
+    and corner(tab, "Cat") == (170, 590)
+  expect own_rooms_shown(tab) == ["a small help, drawn up 🐈🐈🐈🐈🐈🐈🐈 Not won yet"]
+}
+
+test "a change that can't be saved says so, and is saved with the next that can" {
+  set_time_limit(120s)
+  tab = open_editor("New room")
+  expect figure(tab, "saved") == "Saved"
+  tab.set_storage_full(true)
+  tab.click("Add rug")
+  expect figure(tab, "saved") == "Couldn't be saved"
+  tab.set_storage_full(false)
+  tab.click("Add radiator")
+  expect figure(tab, "saved") == "Saved"
+  tab.reload()
+  in_house(tab, "Edit My room")
+  expect tab.count(css(".handle")) == 4
+}
+
+test "on any screen, the editor shows the whole room, and nothing runs off the side" {
+  set_time_limit(120s)
+  tab = open_phone(390, 664)
+  in_house(tab, "Copy The Attic")
+  tab.tap("Boxes 1")
+  for (width, height) in screens {
+    tab.resize(width, height)
+    screen = BoundingBox { x: 0, y: 0, width: F64(width), height: F64(height) }
+    parts = tab.bounding_boxes(css(".board, #hint, .editor header > *"))
+    expect parts.filter(part => not is_within(part, screen)).map(part => (screen, part)) == []
+    expect not tab.overflows_horizontally(css("html"))
+    expect not tab.overflows_horizontally(css(".tools"))
+  }
+}

@@ -1,0 +1,44 @@
+// What the editor calls things, and the reasons that it gives.
+import ./rules/layout { Layout, Refusal, highest_wardrobe, lowest_wardrobe, most_foam, widest_gap }
+import ./rules/thing { Shape, grid }
+
+pub fn noun_for(shape: Shape) -> Text {
+  match shape {
+    :cat => "Cat"
+    :wardrobe(_) => "Wardrobe"
+    :furniture(:boxes, _) => "Boxes"
+    :furniture(:dresser, _) => "Dresser"
+    :furniture(:shelf, _) => "Shelf"
+    :furniture(:cat_tree, _) => "Cat tree"
+    :rug(_) => "Rug"
+    :radiator => "Radiator"
+    :balloon(_) => "Balloon"
+    :heap(_) => "Foam"
+  }
+}
+
+// Such as "Rug 2".
+pub fn name_in(layout: Layout, index: Size) -> Text {
+  thing = layout.things[index]
+  noun = noun_for(thing.shape)
+  if thing.kind().most == 1 { return noun }
+  "{noun} {layout.things[..index].count(other => noun_for(other.shape) == noun) + 1}"
+}
+
+pub fn reason_for(refusal: Refusal) -> Text {
+  match refusal {
+    :too_many(kind) => "A room can have at most {kind.most} {kind.plural}."
+    :too_much_foam => "A room can have at most {most_foam} pieces of foam."
+    :empty_heap => "A heap has at least one piece."
+    :too_small => "Nothing can be smaller than {grid}."
+    :outside => "Everything has to stay wholly inside the room."
+    :off_grid => "Everything snaps to {grid} units."
+    :unsupported => "That has to stand on the floor, or wholly on one piece of furniture."
+    :needed(kind) => "The {kind.name} can be moved, but not removed."
+    :wardrobe_size => "The wardrobe is {lowest_wardrobe} to {highest_wardrobe} high."
+    :wardrobe_place => "The wardrobe stands within {widest_gap} of a side wall."
+    :on_wardrobe => "Nothing can start on the wardrobe."
+    :drift_time => "A drift takes 2 to 20 seconds."
+    :nothing_above => "There's no furniture above that can hold all of it."
+  }
+}
