@@ -118,3 +118,18 @@ test "on any screen, the editor shows the whole room, and nothing runs off the s
     expect not tab.overflows_horizontally(css(".tools"))
   }
 }
+
+test "small furniture is drawn within its size, and tall furniture behind the wardrobe" {
+  set_time_limit(120s)
+  tab = open_editor("New room")
+  wall = color_in(tab, "#plan", 620, 640)
+  tab.click("Add cat tree")
+  fill_in(tab, "Width", "30")
+  expect corner(tab, "Cat tree 1") == (550, 450) and color_in(tab, "#plan", 610, 644) != "#8a5636"
+  expect color_in(tab, "#plan", 565, 644) == "#8a5636" and color_in(tab, "#plan", 620, 640) == wall
+
+  tab.click("Add boxes")
+  fill_in(tab, "Width", "1280")
+  fill_in(tab, "Height", "600")
+  expect color_in(tab, "#plan", 1140, 346) == "#c8455a"
+}

@@ -13,8 +13,13 @@ const shadow = "rgb(20 10 30 / 0.2)"
 
 pub fn draw_backdrop(pen: Pen, room: Room, paper: Level) {
   draw_walls(pen, paper)
+
+  // What's lower stands in front, so that every ledge can be seen.
+  pieces = room.furniture.sorted_by(piece => piece.ledge.top.to_int_clamped())
+  behind = pieces.count(piece => piece.ledge.top <= room.wardrobe.top)
+  for piece in pieces[..behind] { pen.at(piece.ledge.corner(), () => draw_piece(pen, piece)) }
   pen.at(room.wardrobe.corner(), () => draw_wardrobe(pen, room.wardrobe))
-  for piece in room.furniture { pen.at(piece.ledge.corner(), () => draw_piece(pen, piece)) }
+  for piece in pieces[behind..] { pen.at(piece.ledge.corner(), () => draw_piece(pen, piece)) }
   for rug in room.rugs { pen.at(rug.corner(), () => draw_rug(pen, rug)) }
   for radiator in room.radiators {
     pen.at(radiator.foot - Vector(radiator_width / 2.0, radiator_height), () => draw_radiator(pen))
@@ -22,7 +27,9 @@ pub fn draw_backdrop(pen: Pen, room: Room, paper: Level) {
 }
 
 fn draw_piece(pen: Pen, piece: Furniture) {
-  (width, height) = (piece.ledge.width(), floor_y - piece.ledge.top)
+  // One that's too small for its details is drawn larger, and squeezed.
+  (width, height) = (max(piece.ledge.width(), 110.0), max(floor_y - piece.ledge.top, 50.0))
+  pen.scale(piece.ledge.width() / width, (floor_y - piece.ledge.top) / height)
   match piece.kind {
     :boxes => draw_box(pen, width, height)
     :dresser => draw_dresser(pen, width, height)
@@ -107,7 +114,8 @@ fn draw_cat_tree(pen: Pen, width: F64, height: F64) {
 
 // A rug on the floor shows more of itself than one that's seen from the side.
 fn draw_rug(pen: Pen, rug: Ledge) {
-  width = rug.width()
+  width = max(rug.width(), 50.0)
+  pen.scale(rug.width() / width, 1)
   depth = if rug.top == floor_y { 34.0 } else { 14.0 }
   for thread in 0..(depth / 4.0).to_int_clamped() {
     pen.stroke("M-6 {thread * 4 + 2} H{width + 6.0}", 1.5, "#f0dcb4")
