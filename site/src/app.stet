@@ -20,14 +20,19 @@ var listener = shortcuts.Listener()
 fn key_down(event: KeyEvent) {
   // A Mac doesn't report a key that's let go while Command is down.
   if event.meta { play.step_away() }
-  if editing.room is not none { editor_key_down(event) }
-  if event.ctrl or event.alt or event.meta { return }
-  if editing.room is none and button_for(event.code) is some(button) {
+  if editing.room is not none {
+    editor_key_down(event)
+  } else if event.ctrl or event.alt or event.meta {
+    return
+  } else if button_for(event.code) is some(button) {
     event.prevent_default()
 
     // A pause lets go of every key, so a repeat would pass for a fresh press.
     if not event.repeat { play.press(event.code, button) }
-  } else if not event.repeat and @listener.press(event, commands.shortcut_list()) is some(command) {
+    return
+  }
+
+  if not event.repeat and @listener.press(event, commands.shortcut_list()) is some(command) {
     commands.run(command)
   }
 }

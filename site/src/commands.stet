@@ -11,6 +11,14 @@ pub table Command | label: Str         | keys: Str {
   rooms           | "Choose a room"    | "l"
   mute            | "Mute"             | "m"
   help            | "Help"             | "h"
+  undo            | "Undo"             | "mod+z"
+  redo            | "Redo"             | "mod+shift+z"
+}
+
+table applies(command: Command, is_editing: Bool) -> Bool {
+  :restart or :pause | true  => false
+  :undo or :redo     | false => false
+  _                  | _     => true
 }
 
 pub type Panel = rooms | help
@@ -26,7 +34,7 @@ pub fn close_panel() { @panel = none }
 
 pub fn shortcut_list() -> List<shortcuts.Command<Command>> {
   Command.all
-    .filter(id => editing.room is none or id is not :restart | :pause)
+    .filter(id => applies(id, editing.room is not none))
     .map(id => shortcuts.Command { id, label: id.label, keys: id.keys })
 }
 
@@ -37,6 +45,8 @@ pub fn run(command: Command) {
     :rooms => open(:rooms)
     :mute => saved.toggle_sound()
     :help => open(:help)
+    :undo => editing.take_step(:undo)
+    :redo => editing.take_step(:redo)
   }
 }
 
@@ -59,7 +69,7 @@ pub view Tool(command: Command, icon: icons.Drawing, ...button) {
     class="ghost icon"
     aria-label={command.label}
     data-tip={command.label}
-    data-tip-keys={command.keys.upper_ascii()}
+    data-tip-keys={if command.keys.size == 1 { command.keys.upper_ascii() }}
     on.click={run(command)}
     ...
   >

@@ -2,7 +2,8 @@
 import ./own_rooms
 import ./play
 import ./rules/changes { Change, changed }
-import ./rules/layout { Layout, Refusal }
+import ./rules/edits { Direction, Edits }
+import ./rules/layout { Layout }
 import ./rules/own_room { Name, OwnRoom }
 import ./rules/thing { Shape }
 import ./words { reason_for }
@@ -13,12 +14,19 @@ pub data Part { index: Size, is_second_place: Bool = false }
 var id: Text? = none
 var choice: Part? = none
 
+// Each room's are kept while she plays it, or is in another.
+var edits = Map<Text, Edits>()
+
 // Why the latest change was refused.
 pub var reason: Text? = none
 
 pub live room = if @id is some(open_id) { own_rooms.all.get(open_id) } else { none }
 pub live parts = parts_of(@room?.layout else Layout.empty())
 pub live selected = @parts.first_where(part => part == @choice)
+
+live open_edits = if @id is some(open_id) { @edits.get(open_id) } else { none }
+pub live can_undo = @room is some(current) and @open_edits?.can_undo(current) == true
+pub live can_redo = @room is some(current) and @open_edits?.can_redo(current) == true
 
 fn parts_of(layout: Layout) -> List<Part> {
   var found = List<Part>()
@@ -45,8 +53,19 @@ pub fn select(part: Part?) {
 }
 
 fn save(next: OwnRoom) {
-  own_rooms.replace(@id else return, next)
+  (some(open_id), some(current)) = (copy @id, copy @room) else return
+  @edits.get_or_insert(open_id, Edits(current)).record(current, next)
+  own_rooms.replace(open_id, next)
   @reason = none
+}
+
+pub fn take_step(direction: Direction) {
+  (some(open_id), some(current)) = (copy @id, copy @room) else return
+  next = @edits.get_or_insert(open_id, Edits(current)).step(current, direction) else return
+  own_rooms.replace(open_id, next)
+
+  // When a thing comes or goes, the others' places in the layout shift.
+  select(if next.layout.things.size == current.layout.things.size { @selected } else { none })
 }
 
 // Returns false if it's refused.

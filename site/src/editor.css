@@ -73,6 +73,12 @@ header input {
   #hint { min-height: 2lh; font-size: 0.85rem; line-height: 1.2; }
 }
 
+/* The name has a line of its own. */
+@media (max-width: 32rem) and (orientation: portrait) {
+  header { flex-wrap: wrap; justify-content: space-between; }
+  header input { flex-basis: 100%; order: -1; }
+}
+
 /* The tools stand beside the room, and scroll by themselves, so that it stays in view. */
 @media (orientation: landscape) {
   .editor {

@@ -35,6 +35,8 @@ pub view Editor(room: OwnRoom) {
     <header>
       <Tool command={:rooms} icon={icons.house}/>
       <input aria-label="Name" value={room.name[..]} on.change={editing.rename(value)}/>
+      <Tool command={:undo} icon={icons.undo_2} aria-disabled={not editing.can_undo}/>
+      <Tool command={:redo} icon={icons.redo_2} aria-disabled={not editing.can_redo}/>
       <button class="primary" autofocus on.click={editing.close()}>
         <Icon name={icons.play}/>"Play"
       </button>

@@ -1,7 +1,9 @@
 import test_tabs { BoundingBox, BrowserTab, css, wait }
-import ./builder { corner, fill_in, in_house, open_editor, own_rooms_shown }
+import ./builder {
+  corner, fill_in, in_house, open_editor, own_rooms_shown, save_room, start_afresh, won_copy,
+}
 import ./phones { is_within, open_phone, screens }
-import ./player { color_in, figure, hold_key, number }
+import ./player { color_in, figure, hold_key, number, open_game, win_bedroom }
 
 with test_tabs
 
@@ -132,4 +134,73 @@ test "small furniture is drawn within its size, and tall furniture behind the wa
   fill_in(tab, "Width", "1280")
   fill_in(tab, "Height", "600")
   expect color_in(tab, "#plan", 1140, 346) == "#c8455a"
+}
+
+test "a new name keeps the records, a move clears them, and Undo brings them back after playing" {
+  set_time_limit(180s)
+  tab = open_editor("Copy The Bedroom")
+  expect tab.attribute("Undo", "aria-disabled") == "true"
+  tab.click("Play")
+  start_afresh(tab)
+  win_bedroom(tab)
+  tab.click(css(".finish button", text: "Edit"))
+  heaps = ["Foam 1", "Foam 2", "Foam 3"].map(name => corner(tab, name))
+  expect heaps == [(590, 630), (770, 610), (920, 630)]
+    and color_in(tab, "#plan", 805, 615) == "#f4f1e6"
+
+  record = "Fastest 5.8 s · Roundest 9 pieces"
+  name = "Zoë's <b>den</b> & 50% #1"
+  fill_in(tab, "Name", name)
+  expect figure(tab, "best") == record
+  tab.press_in("Balloon 1", "right")
+  expect (corner(tab, "Balloon 1"), figure(tab, "best")) == ((650, 290), "Not won yet")
+
+  tab.click("Play")
+  expect figure(tab, "room") == name
+  hold_key(tab, "right", 300ms)
+  tab.click("Edit")
+  tab.click("Undo")
+  expect (corner(tab, "Balloon 1"), figure(tab, "best")) == ((640, 290), record)
+  tab.press("ctrl+shift+z")
+  expect figure(tab, "best") == "Not won yet"
+  tab.press("ctrl+z")
+  tab.reload()
+  expect own_rooms_shown(tab) == ["{name} {record}"]
+  tab.click("Edit {name}")
+  expect corner(tab, "Balloon 1") == (640, 290)
+}
+
+test "the attic's shelf takes its rug and radiator up, and one Undo puts all three back" {
+  set_time_limit(120s)
+  tab = open_editor("Copy The Attic")
+  tab.click("Shelf 1")
+  fill_in(tab, "Height", "260")
+  raised = [(0, 390), (220, 390), (10, 310)]
+  expect ["Shelf 1", "Rug 2", "Radiator 1"].map(name => corner(tab, name)) == raised
+  tab.click("Remove")
+  expect ["Rug 2", "Radiator 1"].map(name => corner(tab, name)) == [(220, 650), (10, 570)]
+  tab.click("Undo")
+  expect ["Shelf 1", "Rug 2", "Radiator 1"].map(name => corner(tab, name)) == raised
+  tab.click("Play")
+  expect figure(tab, "loose") == "63 loose"
+}
+
+test "each room has its own Undo, which another tab ends only by changing that room" {
+  set_time_limit(120s)
+  tab = open_game()
+  for number in 1..=2 {
+    save_room(tab, number, won_copy("Room {number}", :bedroom, 10))
+  }
+
+  for number in 1..=2 {
+    in_house(tab, "Edit Room {number}")
+    tab.click("Add rug")
+  }
+
+  save_room(tab, 2, won_copy("Theirs", :attic, 10))
+  tab.press("ctrl+z")
+  expect tab.value("Name") == "Theirs" and tab.attribute("Undo", "aria-disabled") == "true"
+  in_house(tab, "Edit Room 1")
+  tab.click("Undo")
+  expect figure(tab, "best") == "Fastest 10.0 s · Roundest 2 pieces"
 }

@@ -64,3 +64,13 @@ pub fn OwnRoom.rebuilt(self, layout: Layout) -> OwnRoom {
 
   OwnRoom { ..self, layout, best: @best_on(layout) }
 }
+
+// Another version of this room, with the records that it had. If only the name differs, then those
+// that have been set since count too.
+pub fn OwnRoom.restored(self, version: OwnRoom) -> OwnRoom {
+  claim result.name == version.name and result.layout == version.layout
+  claim if version.layout != @layout { result.best == version.best }
+
+  best = @best_on(version.layout) else return version
+  OwnRoom { ..version, best: better_of(best, version.best) }
+}
