@@ -24,6 +24,7 @@ canvas {
   outline-offset: 1px;
   transition: none;
   cursor: grab;
+  touch-action: none;
 }
 
 /* However small a thing is, there's enough of it to pick. */
@@ -42,6 +43,20 @@ canvas {
   box-shadow: 0 0 12px var(--static);
 }
 
+/* It stands just outside the thing, so as not to cover a small one. */
+.edge {
+  position: absolute;
+  z-index: 1000000;
+  width: 10px;
+  height: 24px;
+  translate: 2px -50%;
+  border-radius: 0 6px 6px 0;
+  background: var(--static);
+  cursor: ew-resize;
+  touch-action: none;
+}
+
 @media (pointer: coarse) {
   .board { --reach: 14px; }
+  .edge::before { content: ""; position: absolute; inset: -8px 0 -8px -4px; }
 }

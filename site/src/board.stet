@@ -3,6 +3,7 @@ import browser
 import ./art/balloons { draw_drifts }
 import ./art/frame { draw_still }
 import ./art/pen { keep_painted }
+import ./dragging
 import ./editing { Part }
 import ./rules/layout { Layout }
 import ./rules/room { room_height, room_width }
@@ -46,10 +47,36 @@ pub view Board(layout: Layout) {
     })
   }
 
-  <div class="board" role="group" aria-label="The room">
+  // If what a pointer holds goes away, or the editor does, it may never be heard from again.
+  task forget_drag {
+    restart on editing.room
+
+    dragging.cancel()
+  }
+
+  <div
+    class="board"
+    role="group"
+    aria-label="The room"
+    on.pointermove={dragging.follow(event)}
+    on.pointerup={dragging.finish(event)}
+    on.pointercancel={dragging.cancel()}
+    on.contextmenu={event.prevent_default()}
+  >
     <canvas id="plan" width="1920" height="1080" aria-hidden="true"></canvas>
     for part in editing.parts key part {
       if part.index < layout.things.size { <Handle layout={layout} part={part}/> }
+    }
+    if editing.selected is some(part)
+        and layout.things.get(part.index)?.kind() is some(:furniture | :rug) {
+      box = outline_of(layout, part)
+      <div
+        class="edge"
+        style.left="{across(box.right)}%"
+        style.top="{down(box.top + box.bottom) / 2.0}%"
+        on.pointerdown={dragging.begin(event, part, is_by_edge: true)}
+        on.pointermove={}
+      ></div>
     }
   </div>
 }
@@ -67,6 +94,8 @@ view Handle(layout: Layout, part: Part) {
     style.height="{down(@box.bottom - @box.top)}%"
     // The smaller of two is in front, so that each can be picked.
     style.z-index="{1_000_000 - (@box.right - @box.left) * (@box.bottom - @box.top)}"
+    on.pointerdown={dragging.begin(event, part)}
+    on.pointermove={}
     on.click={editing.select(part)}
     on.keydown={
       if event.key.starts_with("Arrow") or event.key is "Delete" | "Backspace" {

@@ -64,3 +64,12 @@ pub fn fill_in(tab: BrowserTab, field: Str, text: Str) {
   tab.type(field, text)
   tab.press("enter")
 }
+
+// Puts a finger on the middle of a part, and slides it by this many of the room's units.
+pub fn slide(tab: BrowserTab, name: Str, across: F64, down: F64, finger: Int = 1) {
+  (board, part) = (tab.bounding_box(css(".board")), tab.bounding_box(name))
+  scale = board.width / 1280.0
+  (x, y) = (part.x + part.width / 2.0 - board.x, part.y + part.height / 2.0 - board.y)
+  tab.finger_down(css(".board"), x, y, finger: finger)
+  tab.finger_move(css(".board"), x + across * scale, y + down * scale, finger: finger)
+}

@@ -42,14 +42,15 @@ pub fn open(room_id: Str) {
   play.step_away()
   play.enter_own(room_id)
   @id = room_id
-  select(none)
+  @choice = none
+  @reason = none
 }
 
 pub fn close() { @id = none }
 
 pub fn select(part: Part?) {
+  if part != @choice { @reason = none }
   @choice = part
-  @reason = none
 }
 
 fn save(next: OwnRoom) {
@@ -63,20 +64,25 @@ pub fn take_step(direction: Direction) {
   (some(open_id), some(current)) = (copy @id, copy @room) else return
   next = @edits.get_or_insert(open_id, Edits(current)).step(current, direction) else return
   own_rooms.replace(open_id, next)
+  @reason = none
 
   // When a thing comes or goes, the others' places in the layout shift.
   select(if next.layout.things.size == current.layout.things.size { @selected } else { none })
 }
 
+// What a change would lead to. If it's refused, this says why.
+pub fn attempt(change: Change) -> Layout? {
+  @reason = none
+  changed(try @room?.layout, change) catch refusal {
+    @reason = reason_for(refusal)
+    return none
+  }
+}
+
 // Returns false if it's refused.
 pub fn make(change: Change) -> ignorable Bool {
-  current = @room else return false
-  layout = changed(current.layout, change) catch refusal {
-    @reason = reason_for(refusal)
-    return false
-  }
-
-  save(current.rebuilt(layout))
+  layout = attempt(change) else return false
+  save(@room?.rebuilt(layout) else return false)
   true
 }
 

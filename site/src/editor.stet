@@ -2,6 +2,7 @@
 import icons { Icon }
 import ./board { Board }
 import ./commands { Tool }
+import ./dragging
 import ./editing
 import ./inspector { Inspector }
 import ./own_rooms
@@ -22,6 +23,7 @@ pub fn editor_key_down(event: KeyEvent) {
     "ArrowUp" => editing.nudge(0, -step)
     "ArrowDown" => editing.nudge(0, step)
     "Delete" | "Backspace" => if not event.repeat { editing.remove() }
+    "Escape" => dragging.cancel()
     else => return
   }
 
@@ -29,6 +31,7 @@ pub fn editor_key_down(event: KeyEvent) {
 }
 
 pub view Editor(room: OwnRoom) {
+  live layout = dragging.preview else room.layout
   live foam = room.layout.things.sum(thing => thing.pieces())
 
   <div class="editor">
@@ -42,7 +45,7 @@ pub view Editor(room: OwnRoom) {
       </button>
     </header>
     <div class="view">
-      <Board layout={room.layout}/>
+      <Board layout={@layout}/>
       <p id="hint" role="status" class.refused={editing.reason is not none}>
         if editing.reason is some(reason) {
           {reason}
@@ -74,7 +77,7 @@ pub view Editor(room: OwnRoom) {
         <Add shape={:furniture(:shelf, 200)} icon={icons.library}/>
         <Add shape={:furniture(:cat_tree, 180)} icon={icons.tree_palm}/>
       </div>
-      <Inspector layout={room.layout}/>
+      <Inspector layout={@layout}/>
     </div>
   </div>
 }

@@ -12,6 +12,7 @@ pub type Change =
   | drag(index: Size, across: Int, down: Int)
   | nudge(index: Size, across: Int, down: Int)
   | move_drift(index: Size, across: Int, down: Int)
+  | stretch(index: Size, across: Int)
   | reshape(index: Size, shape: Shape)
   | set_height(index: Size, height: Int)
 
@@ -24,6 +25,7 @@ pub fn changed(layout: Layout, change: Change) -> Layout {
     :drag(index, across, down) => drag(edit things, index, across, down)
     :nudge(index, across, down) => nudge(edit things, index, across, down)
     :move_drift(index, across, down) => move_drift(edit things, index, across, down)
+    :stretch(index, across) => stretch(edit things, index, across)
     :reshape(index, shape) => reshape(edit things, index, shape)
     :set_height(index, height) =>
       move_with_riders(edit things, index, 0, floor - height - things[index].y)
@@ -118,6 +120,19 @@ fn move_drift(edit things: List<Thing>, index: Size, across: Int, down: Int) {
   })
 
   things[index].shape = :balloon(Drift { ..drift, across: end.x - home.x, down: end.y - home.y })
+}
+
+// Drags its right edge, which stops at the wall.
+fn stretch(edit things: List<Thing>, index: Size, across: Int) {
+  Bounds { left, right, .. } = things[index].bounds()
+  width = (right + across).clamp(left + grid, right_wall) - left
+  shape: Shape = match things[index].shape {
+    :furniture(kind, _) => :furniture(kind, width)
+    :rug(_) => :rug(width)
+    else => panic("only furniture and rugs can be stretched")
+  }
+
+  reshape(edit things, index, shape)
 }
 
 fn reshape(edit things: List<Thing>, index: Size, shape: Shape) {

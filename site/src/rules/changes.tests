@@ -120,6 +120,7 @@ fn random_change(layout: Layout, edit rng: random.Rng) -> Change {
     5 if thing.kind().most > 1 => :reshape(index, random_shape(thing.kind(), edit rng))
     6 if thing.shape is :balloon(some(_)) => :move_drift(index, 2 * across, down)
     6 if thing.kind() is :furniture | :wardrobe => :set_height(index, 300 + down)
+    7 if thing.kind() is :furniture | :rug => :stretch(index, across)
     else => :drag(index, across, down)
   }
 }
@@ -161,7 +162,7 @@ test "a change moves only its own thing and what stands on that" (seed: u32) {
     index = match change {
       :add(_) => layout.things.size
       :remove(at) | :drag(at, _, _) | :nudge(at, _, _) | :move_drift(at, _, _) => at
-      :reshape(at, _) | :set_height(at, _) => at
+      :stretch(at, _) | :reshape(at, _) | :set_height(at, _) => at
     }
 
     for at, was in layout.things {
@@ -169,7 +170,7 @@ test "a change moves only its own thing and what stands on that" (seed: u32) {
       now = next.things[if change is :remove(_) and at > index { at - 1 } else { at }]
       expected = match change {
         _ if was.on != index => (was.x, was.y)
-        :remove(_) | :reshape(_, _) => (was.x, height_after_drop(was, next.things))
+        :remove(_) | :stretch(_, _) | :reshape(_, _) => (was.x, height_after_drop(was, next.things))
         else => (was.x + next.things[index].x - layout.things[index].x, next.things[index].y)
       }
 
