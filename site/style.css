@@ -31,7 +31,7 @@ main.editing {
 
 /* They keep off the pads. */
 .toasts {
-  --toasts-inset: 4rem 1rem auto auto;
+  --toasts-inset: 3.5rem 1rem auto auto;
 }
 
 .masthead {
@@ -52,6 +52,20 @@ h1 em {
 
 #room {
   color: var(--muted-foreground);
+}
+
+.names {
+  display: grid;
+  min-width: 0;
+}
+
+#to-beat {
+  color: var(--static);
+}
+
+.names:has(#to-beat) {
+  font-size: 0.8rem;
+  line-height: 1.2;
 }
 
 /* A name is shown as it was typed, on one line. */
@@ -93,9 +107,10 @@ h1 em {
 @media (max-width: 40rem) and (orientation: portrait) {
   .masthead { display: grid; column-gap: 0; }
   .toolbar { grid-area: 1 / 2 / 3; }
+  .toasts { --toasts-inset: 7rem 1rem auto auto; }
   main:has(.custom) { --name-line: 1rem; }
   .custom { grid-template-columns: minmax(0, 1fr) auto; }
-  .custom #room { grid-area: 1 / 1 / auto / 3; }
+  .custom .names { display: flex; justify-content: space-between; gap: 8px; grid-area: 1 / 1 / auto / 3; }
   .custom .toolbar { grid-area: 2 / 2; }
 }
 

@@ -7,11 +7,12 @@ import ./advice { Advice, Help }
 import ./commands { Toolbar }
 import ./editing
 import ./editor { Editor, editor_key_down }
-import ./gauges { Gauges }
+import ./gauges { Gauges, clock_text }
 import ./input { button_for }
 import ./play
 import ./room_buttons { RoomButtons }
 import ./room_picker { RoomPicker }
+import ./sharing { ShareDialog }
 import ./stage { Stage }
 import ./touch_pad { TouchPad }
 
@@ -53,6 +54,7 @@ view Page() {
     if editing.room is some(room) { <Editor room={room}/> } else { <Playing/> }
     if commands.panel == :rooms { <RoomPicker on.close={commands.close_panel()}/> }
     if commands.panel == :help { <Help on.close={commands.close_panel()}/> }
+    <ShareDialog/>
     <dialog.ConfirmDialog/>
     <toasts.ToastList/>
     <tooltips.Tooltips/>
@@ -62,10 +64,13 @@ view Page() {
 view Playing() {
   <header class="masthead" class.custom={play.place is not :house(_)}>
     <h1>"The " <em>"Static"</em> " Cat"</h1>
-    <p id="room">
-      if play.place is :house(level) { "{level.number()}. " }
-      {play.title}
-    </p>
+    <div class="names">
+      <p id="room">
+        if play.place is :house(level) { "{level.number()}. " }
+        {play.title}
+      </p>
+      if play.time_to_beat is some(ticks) { <p id="to-beat">"Time to beat {clock_text(ticks)}"</p> }
+    </div>
     <div class="room-buttons"><RoomButtons/></div>
     <Toolbar/>
   </header>

@@ -5,6 +5,7 @@ import ./play
 import ./room_buttons { RoomButtons }
 import ./room_picker { best_text }
 import ./rules/game { Finish }
+import ./rules/records { beats }
 import ./rules/room { room_width }
 
 pub view Cards() {
@@ -41,6 +42,15 @@ view FinishCard(finish: Finish) {
     <p id="result">
       "On the wardrobe in {clock_text(finish.ticks)}, wearing {finish.foam.with_noun("piece")} of foam."
     </p>
+    if play.time_to_beat is some(ticks) {
+      <p id="challenge">
+        if beats(finish, ticks) {
+          "You beat the time of {clock_text(ticks)}!"
+        } else {
+          "The time of {clock_text(ticks)} wasn't beaten."
+        }
+      </p>
+    }
     if play.best is some(best) {
       <p id="best" class="muted">{best_text(best)}</p>
     }

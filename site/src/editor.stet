@@ -10,6 +10,7 @@ import ./room_picker { best_text }
 import ./rules/layout { most_foam }
 import ./rules/own_room { OwnRoom }
 import ./rules/thing { Shape, grid }
+import ./sharing { share }
 import ./words { noun_for }
 
 // The arrows and Delete work wherever the focus is, so a thing can be moved as soon as it's added.
@@ -40,6 +41,7 @@ pub view Editor(room: OwnRoom) {
       <input aria-label="Name" value={room.name[..]} on.change={editing.rename(value)}/>
       <Tool command={:undo} icon={icons.undo_2} aria-disabled={not editing.can_undo}/>
       <Tool command={:redo} icon={icons.redo_2} aria-disabled={not editing.can_redo}/>
+      <button on.click={share(room)}>"Share"</button>
       <button class="primary" autofocus on.click={editing.close()}>
         <Icon name={icons.play}/>"Play"
       </button>

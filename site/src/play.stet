@@ -1,10 +1,14 @@
 // The game that's being played, and the buttons that are steering it.
+import router
+import widgets/toasts
 import ./art/effects { Effects }
 import ./input { Button, Input }
 import ./own_rooms
-import ./rules/game { Event, Game }
+import ./rules/game { Event, Finish, Game }
 import ./rules/house { Level }
 import ./rules/layout { Layout }
+import ./rules/link { Invitation }
+import ./rules/own_room { OwnRoom }
 import ./rules/records { NewRecords }
 import ./rules/room { Room, tick }
 import ./saved
@@ -13,13 +17,15 @@ import ./sound { make_noise }
 // A hidden tab gets no frames, so a longer gap than this many seconds counts as this.
 const longest_frame = 0.1
 
-// A room of the player's has the layout that it had when she went in.
-pub type Place = house(Level) | own(id: Text, layout: Layout)
+// A room of the player's has the layout that it had when she went in. A guest's came in a link, and
+// is only here, with the records that this player has set in it.
+pub type Place = house(Level) | own(id: Text, layout: Layout) | guest(OwnRoom)
 
 pub fn Place.room(self) -> Room {
   match self {
     :house(level) => level.room()
     :own(_, layout) => layout.room()
+    :guest(room) => room.layout.room()
   }
 }
 
@@ -27,10 +33,11 @@ pub fn Place.paper(self) -> Level {
   match self {
     :house(level) => level
     :own(_, layout) => layout.paper
+    :guest(room) => room.layout.paper
   }
 }
 
-fn usual_place() -> Place { :house(saved.bests.first_unfinished() else Level.bedroom) }
+pub fn usual_place() -> Place { :house(saved.bests.first_unfinished() else Level.bedroom) }
 
 pub var place = usual_place()
 pub var game = Game(@place.room())
@@ -41,25 +48,50 @@ pub var is_paused = false
 // The records that the latest win set.
 pub var news = NewRecords {}
 
+// The sender's time in ticks, for as long as she stays in a room that came in a link.
+pub var time_to_beat: Size? = none
+
 // Time that has passed on the screen, but doesn't yet add up to a tick.
 var spare_seconds = 0.0
 
 pub live title: Text = match @place {
   :house(level) => level.title
   :own(id, _) => own_rooms.all.get(id)?.name else ""
+  :guest(room) => room.name
 }
 
 pub live best = match @place {
   :house(level) => saved.bests.best(level)
   :own(id, layout) => own_rooms.all.get(id)?.best_on(layout)
+  :guest(room) => room.best
 }
 
 pub fn enter(next: Place) {
-  @place = next
+  if next != @place { @time_to_beat = none }
+  move_to(next)
   @game = Game(next.room())
   @marks = Effects()
   @spare_seconds = 0.0
   resume()
+}
+
+// A reload opens a link's room again only until she has left it, or it's been kept.
+fn move_to(next: Place) {
+  if @place is :guest(_) and next is not :guest(_) { router.replace("/") }
+  @place = next
+}
+
+pub fn visit(invitation: Invitation) {
+  enter(:guest(OwnRoom(invitation.name, invitation.layout)))
+  @time_to_beat = invitation.ticks
+}
+
+// The climb goes on, in what's now the player's own room.
+pub fn keep() {
+  :guest(room) = copy @place else return
+  id = own_rooms.add(room) else return
+  move_to(:own(id, room.layout))
+  toasts.show("It's now in Your rooms.")
 }
 
 pub fn enter_own(id: Str) {
@@ -87,11 +119,19 @@ pub fn advance(seconds: F64) {
 fn respond_to(event: Event) {
   make_noise(event, @game.scene.foam.worn())
   if event == :arrived and @game.finish is some(finish) {
-    @news = match @place {
+    @news = match copy @place {
       :house(level) => saved.add_finish(level, finish)
       :own(id, layout) => own_rooms.add_finish(id, layout, finish)
+      :guest(room) => add_guest_finish(room, finish)
     }
   }
+}
+
+fn add_guest_finish(take room: OwnRoom, finish: Finish) -> NewRecords {
+  records_set = NewRecords(finish, room.best)
+  room.add_finish(copy room.layout, finish)
+  @place = :guest(room)
+  records_set
 }
 
 pub fn press(source: Str, button: Button) {

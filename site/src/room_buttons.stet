@@ -1,7 +1,16 @@
 // What can be done with a room that isn't one of the house's, above it and on its finish card.
 import ./editing
+import ./own_rooms
 import ./play
+import ./sharing { share }
 
 pub view RoomButtons() {
-  if play.place is :own(id, _) { <button on.click={editing.open(id)}>"Edit"</button> }
+  match play.place {
+    :house(_) => {}
+    :own(id, _) => {
+      <button on.click={editing.open(id)}>"Edit"</button>
+      <button on.click={if own_rooms.all.get(id) is some(room) { share(room) }}>"Share"</button>
+    }
+    :guest(_) => <button disabled={own_rooms.is_loading} on.click={play.keep()}>"Keep"</button>
+  }
 }

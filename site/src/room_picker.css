@@ -27,8 +27,9 @@ header {
 }
 
 .actions button {
-  gap: 4px;
-  padding-inline: 6px;
+  gap: 3px;
+  padding-inline: 4px;
+  font-size: 0.75rem;
 }
 
 strong {

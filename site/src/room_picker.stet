@@ -13,6 +13,7 @@ import ./rules/layout { Layout }
 import ./rules/own_room { OwnRoom }
 import ./rules/records { Best }
 import ./saved
+import ./sharing { share }
 
 pub fn best_text(best: Best) -> Text {
   "Fastest {clock_text(best.fewest_ticks)} · Roundest {best.most_foam.with_noun("piece")}"
@@ -93,6 +94,7 @@ pub view RoomPicker(on.close) {
           on.enter={enter(:own(id, room.layout))}
         >
           <Action label="Edit" name={room.name} icon={icons.pencil} on.click={open_editor(id)}/>
+          <Action label="Share" name={room.name} icon={icons.share_2} on.click={share(room)}/>
           <Action
             label="Copy"
             name={room.name}
