@@ -101,7 +101,7 @@ h1 em {
   /* A player's room needs the title's place for its buttons. */
   .custom { column-gap: 8px; }
   .custom h1 { display: none; }
-  .room-buttons button { padding-inline: 8px; font-size: 0.8rem; }
+  .room-buttons button { min-width: 2.75rem; padding-inline: 8px; font-size: 0.8rem; }
 }
 
 @media (max-width: 40rem) and (orientation: portrait) {

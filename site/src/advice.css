@@ -58,4 +58,7 @@
   @media (pointer: coarse) {
     .finished { visibility: hidden; }
   }
+
+  /* In a player's room, it does with a mouse too. */
+  :global(.custom) ~ .finished { visibility: hidden; }
 }

@@ -75,6 +75,32 @@ footer {
   }
 }
 
+/* A player's wardrobe may be of any height, so there the card keeps out of her end of the room. */
+.finish.beside {
+  inset: 50% 6px auto;
+  translate: 0 -50%;
+  width: auto;
+  max-width: 30rem;
+  margin-inline: auto;
+}
+
+.finish.beside.on-right { left: var(--her-end); }
+.finish.beside:not(.on-right) { right: var(--her-end); }
+
+.beside footer {
+  flex-wrap: wrap;
+}
+
+@container (max-width: 48rem) {
+  .finish.beside { max-width: 21rem; }
+  .beside footer { gap: 4px; }
+  .beside footer :global(button) { min-width: 2.75rem; padding-inline: 6px; font-size: 0.75rem; }
+}
+
+@media (max-width: 40rem) and (orientation: portrait) {
+  .finish.beside { top: 6px; translate: none; }
+}
+
 /* The card waits while she strolls to her cushion. */
 @media (prefers-reduced-motion: no-preference) {
   .finish {

@@ -37,7 +37,12 @@ table news_text(is_fastest: Bool, is_roundest: Bool) -> Str? {
 view FinishCard(finish: Finish) {
   wardrobe = play.game.scene.room.wardrobe
 
-  <section class="notice finish" class.on-right={wardrobe.middle() < room_width / 2.0} role="alert">
+  <section
+    class="notice finish"
+    class.on-right={wardrobe.middle() < room_width / 2.0}
+    class.beside={play.place is not :house(_)}
+    role="alert"
+  >
     <h2>{verdict(finish.foam)}</h2>
     <p id="result">
       "On the wardrobe in {clock_text(finish.ticks)}, wearing {finish.foam.with_noun("piece")} of foam."

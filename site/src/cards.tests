@@ -1,16 +1,23 @@
-import test_tabs { BoundingBox, BrowserTab, css }
+import test_tabs { BoundingBox, BrowserTab, css, open_tab, wait }
 import ./phones { is_within, open_phone, screens }
-import ./player { figure, open_game, win_bedroom }
+import ./player { figure, hold_key, number, open_game, win_bedroom }
 import ./twin { Twin }
 import ./wins { win }
+import ./rules/cat { Cat, radius_with }
 import ./rules/house { Level }
+import ./rules/layout { Layout }
+import ./rules/link { Invitation }
+import ./rules/thing { Thing }
+import ./rules/vector { Vector }
+import ./touch_pad { checked_layouts }
 
 with test_tabs
 
+fn sleeping_cat(twin: Twin) -> BoundingBox { box_around(twin.tab, twin.game.scene.cat) }
+
 // Where she is on the screen as she sleeps, with her ears, her whiskers and her foam.
-fn sleeping_cat(twin: Twin) -> BoundingBox {
-  cat = twin.game.scene.cat
-  room = twin.tab.bounding_box(css(".stage"))
+fn box_around(tab: BrowserTab, cat: Cat) -> BoundingBox {
+  room = tab.bounding_box(css(".stage"))
   scale = room.height / 720.0
 
   // A narrow screen shows the end of the room that she's at.
@@ -90,4 +97,63 @@ test "the finish card says which records are new" {
   win_bedroom(tab)
   expect figure(tab, "result") == "On the wardrobe in 5.8 s, wearing 9 pieces of foam."
   expect figure(tab, "news") == news
+}
+
+// A carpeted shelf with 200 pieces on it leads straight to a wardrobe that's 50 from its wall.
+fn padded_run(is_on_left: Bool, top: Int) -> Layout {
+  (wardrobe, shelf, start) = if is_on_left { (50, 270, 1240) } else { (1010, 0, 40) }
+  things: List<Thing> = [
+    Thing { shape: :furniture(:shelf, 1010), x: shelf, y: top },
+    Thing { shape: :wardrobe(220), x: wardrobe, y: top },
+    Thing { shape: :cat, x: start, y: top, on: 0 },
+    Thing { shape: :rug(1010), x: shelf, y: top, on: 0 },
+    Thing { shape: :heap(100), x: shelf + 400, y: top, on: 0 },
+    Thing { shape: :heap(100), x: shelf + 600, y: top, on: 0 },
+  ]
+  Layout { paper: :study, things }
+}
+
+test "in a room from a link, she and the fullest card are in view, however round she is" {
+  set_time_limit(300s)
+  (is_on_left, top, has_touch) = each((true, 450, true), (false, 170, true), (false, 450, false))
+  tab = if has_touch { open_phone(390, 664) } else { open_tab("/") }
+  invitation = Invitation {
+    name: "W".repeat(30),
+    layout: padded_run(is_on_left, top),
+    ticks: 99_999,
+  }
+
+  tab.visit("/#" + invitation.fragment())
+  tab.set_frame_rate(10)
+  if has_touch { _ = checked_layouts(tab) }
+
+  (onward, back) = if is_on_left { ("left", "right") } else { ("right", "left") }
+  for (key, time) in [
+    (onward, 2500ms),
+    (back, 2300ms),
+    (onward, 2300ms),
+    (back, 2s),
+    (onward, 3s),
+  ] {
+    hold_key(tab, key, time)
+  }
+
+  wait(1500ms)
+  expect number(tab, "worn") == 200 and figure(tab, "challenge").starts_with("You beat")
+  tab.click(css(".finish button", text: "Keep"))
+  wait(6s)
+
+  // She stops within 8 of the middle of the wardrobe.
+  cat = Cat {
+    feet: Vector(if is_on_left { 168.0 } else { 1112.0 }, F64(top)),
+    radius: radius_with(200),
+  }
+
+  for (width, height) in screens + [(1280, 720), (1920, 1080)] {
+    tab.resize(width, height)
+    expect is_within(box_around(tab, cat), tab.bounding_box(css(".stage")))
+    expect not checked_card(tab, width, height).overlaps(box_around(tab, cat))
+  }
+
+  if has_touch { _ = checked_layouts(tab) }
 }

@@ -1,6 +1,6 @@
 .gauges {
   display: grid;
-  grid-template-columns: minmax(7.5rem, 3fr) minmax(0, 9fr) minmax(13.5rem, 4fr) 9rem;
+  grid-template-columns: minmax(7.5rem, 3fr) minmax(0, 9fr) minmax(14.5rem, 4fr) 9rem;
   gap: 8px;
   font-variant-numeric: tabular-nums;
 }

@@ -9,7 +9,9 @@ pub view RoomButtons() {
     :house(_) => {}
     :own(id, _) => {
       <button on.click={editing.open(id)}>"Edit"</button>
-      <button on.click={if own_rooms.all.get(id) is some(room) { share(room) }}>"Share"</button>
+      <button on.click={if own_rooms.all.get(id) is some(room) { share(room) }}>
+        "Share"
+      </button>
     }
     :guest(_) => <button disabled={own_rooms.is_loading} on.click={play.keep()}>"Keep"</button>
   }

@@ -1,4 +1,6 @@
+/* At her roundest, on a wardrobe that's as far out as it goes, she's within 270 units of the wall. */
 .stage {
+  --her-end: calc(100% * 270 / 1280);
   position: relative;
   aspect-ratio: 16 / 9;
   overflow: hidden;
@@ -40,10 +42,16 @@ canvas {
   canvas { border-radius: inherit; }
 }
 
+/* So may a player's room's, in any small window. */
+.stage:has(:global(.beside)) { overflow: visible; }
+.stage:has(:global(.beside)) canvas { border-radius: inherit; }
+
 @media (max-width: 40rem) and (orientation: portrait) {
   .stage {
+    --tallest: max(57vw, 100dvh - 21rem - var(--name-line, 0rem));
+    --her-end: calc(min(100cqw, var(--tallest)) * 270 / 720);
     width: 100%;
-    max-height: max(57vw, 100dvh - 21rem - var(--name-line, 0rem));
+    max-height: var(--tallest);
     aspect-ratio: 1;
   }
 }

@@ -79,12 +79,16 @@ test "Jump is clear of the landing's radiator, and each button is still big enou
 }
 
 // Expects all that a player needs to be in view on each screen, and returns where it is.
-fn checked_layouts(tab: BrowserTab) -> List<List<BoundingBox>> {
+pub fn checked_layouts(tab: BrowserTab) -> List<List<BoundingBox>> {
   var layouts = List<List<BoundingBox>>()
   for (width, height) in screens {
     tab.resize(width, height)
     screen = BoundingBox { x: 0, y: 0, width: F64(width), height: F64(height) }
     parts = tab.bounding_boxes(css(".toolbar, .gauge, .stage, .pad"))
+    header = tab.bounding_boxes(css("#room, #to-beat, .masthead button"))
+    expect header.all(
+      part => is_within(part, screen) and header.count(it => it.overlaps(part)) == 1
+    )
     expect parts.filter(part => not is_within(part, screen)).map(part => (screen, part)) == []
 
     gauges = tab.bounding_boxes(css(".gauge"))
