@@ -16,7 +16,7 @@ with test_tabs
 fn sleeping_cat(twin: Twin) -> BoundingBox { box_around(twin.tab, twin.game.scene.cat) }
 
 // Where she is on the screen as she sleeps, with her ears, her whiskers and her foam.
-fn box_around(tab: BrowserTab, cat: Cat) -> BoundingBox {
+pub fn box_around(tab: BrowserTab, cat: Cat) -> BoundingBox {
   room = tab.bounding_box(css(".stage"))
   scale = room.height / 720.0
 
@@ -43,7 +43,7 @@ test "on a small phone she's seen on her cushion, and the card's buttons work" {
 }
 
 // Expects all of the card to be on the screen, with nothing over it, and returns where it is.
-fn checked_card(tab: BrowserTab, width: Int, height: Int) -> BoundingBox {
+pub fn checked_card(tab: BrowserTab, width: Int, height: Int) -> BoundingBox {
   card = tab.bounding_box(css(".notice"))
   expect is_within(card, BoundingBox { x: 0, y: 0, width: F64(width), height: F64(height) })
   expect tab.bounding_boxes(css(".notice :is(h2, p, button)")).all(part => is_within(part, card))
