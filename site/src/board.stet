@@ -49,7 +49,7 @@ pub view Board(layout: Layout) {
 
   // If what a pointer holds goes away, or the editor does, it may never be heard from again.
   task forget_drag {
-    restart on editing.room
+    restart on editing.room?.layout
 
     dragging.cancel()
   }

@@ -1,5 +1,5 @@
 import test_tabs { BrowserTab, css }
-import ./builder { corner, in_house, open_editor, save_room, slide, won_copy }
+import ./builder { corner, in_house, open_editor, own_rooms_shown, save_room, slide, won_copy }
 import ./phones { open_phone }
 import ./player { color_in, figure, open_game }
 import ./rules/own_room { OwnRoom }
@@ -89,4 +89,16 @@ test "a shaky tap, a second finger and a touch that's interrupted move nothing" 
   tab.finger_up(finger: 2)
   tab.finger_up()
   expect (corner(tab, "Balloon 1"), corner(tab, "Balloon 2")) == ((440, 390), (850, 210))
+}
+
+test "a name that's been typed is saved when a finger goes on to drag something" {
+  set_time_limit(120s)
+  tab = open_phone(390, 664)
+  in_house(tab, "New room")
+  tab.type("Name", "Den")
+  slide(tab, "Cat", 200, 0)
+  tab.finger_up()
+  expect corner(tab, "Cat") == (370, 590)
+  tab.reload()
+  expect own_rooms_shown(tab) == ["Den Not won yet"]
 }

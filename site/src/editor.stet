@@ -1,4 +1,5 @@
 // The screen on which a room is built.
+import browser
 import icons { Icon }
 import ./board { Board }
 import ./commands { Tool }
@@ -31,11 +32,19 @@ pub fn editor_key_down(event: KeyEvent) {
   event.prevent_default()
 }
 
+// A finger doesn't always take the focus from a field, and what was typed there would be lost.
+fn finish_typing(event: PointerEvent) {
+  is_on_field = browser.event_of(event.handle)?.target?.as<HTMLInputElement>() is not none
+  if not is_on_field and document.active_element?.as<HTMLInputElement>() is some(field) {
+    field.blur()
+  }
+}
+
 pub view Editor(room: OwnRoom) {
   live layout = dragging.preview else room.layout
   live foam = room.layout.things.sum(thing => thing.pieces())
 
-  <div class="editor">
+  <div class="editor" on.pointerdown={finish_typing(event)}>
     <header>
       <Tool command={:rooms} icon={icons.house}/>
       <input aria-label="Name" value={room.name[..]} on.change={editing.rename(value)}/>

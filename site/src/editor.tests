@@ -204,3 +204,31 @@ test "each room has its own Undo, which another tab ends only by changing that r
   tab.click("Undo")
   expect figure(tab, "best") == "Fastest 10.0 s · Roundest 2 pieces"
 }
+
+test "anything can be chosen from the list, and adjusted by the buttons beside it" {
+  set_time_limit(120s)
+  tab = open_editor("Copy The Laundry")
+  tab.type("Selected", "Wardrobe")
+  tab.click("To the other wall")
+  tab.click("Less height")
+  expect corner(tab, "Wardrobe") == (1030, 200)
+
+  tab.type("Selected", "Balloon 1's second place")
+  tab.click("Move right")
+  expect corner(tab, "Balloon 1's second place") == (660, 100)
+  for (typed, kept) in [("2", "2"), ("1", "2"), ("20", "20"), ("21", "20"), ("", "20")] {
+    fill_in(tab, "Seconds", typed)
+    tab.click("Move up")
+    expect tab.value("Seconds") == kept
+  }
+
+  tab.click("Remove")
+  expect corner(tab, "Balloon 1") == (650, 370) and not tab.is_checked("Drifts")
+}
+
+test "random clicks and keys never break the editor" {
+  set_time_limit(180s)
+  tab = open_editor("Copy The Nursery")
+  tab.click("Balloon 2")
+  tab.run_random_steps(60)
+}

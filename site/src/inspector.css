@@ -24,7 +24,13 @@ select, .arrows button, .amount input {
 }
 
 .amount input {
+  padding-inline: 0;
   text-align: center;
+  appearance: textfield;
+}
+
+.amount input::-webkit-inner-spin-button {
+  appearance: none;
 }
 
 /* Two quick taps are two steps, and not a zoom. */

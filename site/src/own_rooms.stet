@@ -12,6 +12,7 @@ live store = storage.records<OwnRoom>("rooms")
 
 pub live all = @store.all
 pub live is_loading = @store.is_loading
+pub live is_unavailable = @store.is_unavailable
 pub live has_failed = @store.has_failed
 pub live unreadable = @store.unreadable.size
 

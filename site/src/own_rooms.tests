@@ -103,3 +103,15 @@ test "two tabs each make a room, and a climb ends if the other changes its room"
   wait(100ms)
   expect (figure(first, "loose"), figure(first, "time")) == ("63 loose", "0.0 s")
 }
+
+test "the page says so if a record in the player's room can't be saved" {
+  set_time_limit(120s)
+  tab = open_game()
+  save_room(tab, 1, won_copy("Den", :bedroom, 10))
+  choose_room(tab, "Den")
+  tab.set_storage_full(true)
+  start_afresh(tab)
+  expect not tab.screen().contains("saved")
+  win_bedroom(tab)
+  expect tab.screen().contains("Your changes couldn't be saved on this device.")
+}

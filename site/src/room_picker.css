@@ -24,6 +24,7 @@ header {
 .actions {
   display: flex;
   flex-wrap: wrap;
+  justify-content: space-between;
 }
 
 .actions button {

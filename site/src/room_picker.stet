@@ -78,7 +78,9 @@ pub view RoomPicker(on.close) {
         <Icon name={icons.plus}/>"New room"
       </button>
     </header>
-    if own_rooms.ids.is_empty() and not own_rooms.is_loading {
+    if own_rooms.is_unavailable {
+      <p class="muted">"This browser wouldn't open your saved rooms."</p>
+    } else if own_rooms.ids.is_empty() and not own_rooms.is_loading {
       <p class="muted">
         "You have none yet. Start a new one, or copy a room and make it your own."
       </p>
