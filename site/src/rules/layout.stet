@@ -31,6 +31,17 @@ pub data Layout { paper: Level, things: List<Thing> } where refusal_of(things) i
 
 // The first limit that these things break.
 pub fn refusal_of(things: [Thing]) -> Refusal? {
+  claim if result is none { has_fair_amounts(things) }
+  claim if result is none {
+    every thing in things { is_well_placed(thing) }
+  }
+
+  claim if result is none {
+    every thing in things {
+      if thing.shape is :cat { is_fair_start(thing, things) }
+    }
+  }
+
   for kind in Kind.all {
     count = things.count(thing => thing.kind() == kind)
     if count > kind.most { return :too_many(kind) }
@@ -176,4 +187,36 @@ pub fn Layout.room(self) -> Room {
 
 fn ledge_at(corner: Vector, width: Int) -> Ledge {
   Ledge { left: corner.x, right: corner.x + F64(width), top: corner.y }
+}
+
+// The rest is for claims: the limits again, in their own numbers.
+spec fn has_fair_amounts(things: [Thing]) -> Bool {
+  things.count(thing => thing.kind() == :cat) == 1
+    and things.count(thing => thing.kind() == :wardrobe) == 1
+    and things.sum(thing => thing.pieces()) <= 200
+    and every kind: Kind { things.count(thing => thing.kind() == kind) <= 12 }
+}
+
+spec fn is_well_placed(thing: Thing) -> Bool {
+  match thing.shape {
+    :wardrobe(width) =>
+      200 <= 650 - thing.y <= 480 and (0 <= thing.x <= 50 or 1230 <= thing.x + width <= 1280)
+    :balloon(some(drift)) => 2 <= drift.seconds <= 20
+      and 40 <= thing.x + drift.across <= 1240
+      and 40 <= thing.y + drift.down <= 610
+    else => true
+  }
+}
+
+// She doesn't start in midair, or on the wardrobe, where she'd have won without moving.
+spec fn is_fair_start(cat: Thing, things: [Thing]) -> Bool {
+  is_held = cat.y == 650 or any piece in things {
+    piece.shape is :furniture(_, width) and piece.y == cat.y and piece.x < cat.x < piece.x + width
+  }
+
+  is_held and every other in things {
+    not (other.shape is :wardrobe(width)
+      and other.y == cat.y
+      and other.x <= cat.x <= other.x + width)
+  }
 }

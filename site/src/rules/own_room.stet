@@ -32,7 +32,8 @@ pub fn OwnRoom.copy_of(name: Name, layout: Layout) -> OwnRoom {
 
 // The records for a climb of `played`, which another tab may since have changed.
 pub fn OwnRoom.best_on(self, played: Layout) -> Best? {
-  claim result == if played == @layout { @best } else { none }
+  claim result is none or (played == @layout and result == @best)
+  claim if played == @layout { result == @best }
 
   if played == @layout { @best } else { none }
 }
