@@ -1,6 +1,8 @@
 import test_tabs { BoundingBox, BrowserTab, css, wait }
 import ./phones { is_within, open_phone, screens }
 import ./player { choose_room, figure, hold_key, number, reach_first_balloon }
+import ./rules/layout { Layout }
+import ./rules/link { Invitation }
 
 with test_tabs
 
@@ -128,6 +130,14 @@ test "on any screen, no pad covers anything, and each is big enough for a thumb"
 
   // The attic's advice is among the longest. The layout changes at 640 wide, and at 512 high.
   choose_room(tab, "6. The Attic")
+
+  // A room from a link has more above it.
+  if each(false, true) {
+    tab.visit(
+      "/#" + Invitation { name: "W".repeat(30), layout: Layout.empty(), ticks: 999 }.fragment()
+    )
+  }
+
   var sizes = copy screens
   for width in [480, 540, 640, 641, 720, 800, 900, 1200] {
     for height in [280, 350, 420, 512, 513, 800] { sizes.push((width, height)) }
