@@ -44,11 +44,9 @@ p span {
 }
 
 /* After a very long climb, the word gives way to the figure. */
-.time small {
-  display: block;
-  margin: 0;
+.time span {
+  position: static;
   overflow: hidden;
-  color: inherit;
 }
 
 .bar {

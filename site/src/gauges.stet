@@ -26,7 +26,7 @@ pub view Gauges() {
       <div class="bar"><i style.width="{percent(@worn, @worn + @loose)}%"></i></div>
     </div>
     <div class="gauge time">
-      <p><small>"Time "</small> <b id="time">{clock_text(play.game.clock)}</b></p>
+      <p><span>"Time "</span> <b id="time">{clock_text(play.game.clock)}</b></p>
     </div>
   </section>
 }

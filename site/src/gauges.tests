@@ -145,7 +145,7 @@ test "on any screen, a long time fits inside its gauge, and keeps off its edges"
     gauge = tab.bounding_box(css(".time"))
     inside = BoundingBox { ..gauge, x: gauge.x + 5.0, width: gauge.width - 10.0 }
     time = tab.bounding_box(css("#time"))
-    expect is_within(time, inside) and not tab.overflows_horizontally(css(".time small"))
+    expect is_within(time, inside) and not tab.overflows_horizontally(css(".time span"))
 
     // There's room for another digit too, so "100.0 s" needn't be waited for.
     expect is_within(BoundingBox { ..time, width: time.width * 1.21 }, inside)
