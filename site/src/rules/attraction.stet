@@ -41,7 +41,7 @@ pub spec fn measures(gap: Int, a: Vector, b: Vector, reach: F64) -> Bool {
 spec fn is_rounded_down(gap: Int, exact: F64) -> Bool { F64(gap) <= exact < F64(gap + 1) }
 
 // A force in grams. It's an exact fraction, so that rounding can't hide a small change.
-pub type Attraction { numerator: Int, denominator: Int }
+pub type Attraction { pub readonly numerator: Int, pub readonly denominator: Int }
   claim @numerator >= 0 and @denominator > 0
 
 // `gap` is the distance from her fur to the other thing, and `foam` counts the pieces on her.
