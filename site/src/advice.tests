@@ -1,5 +1,7 @@
 import test_tabs { becomes_true, css, wait }
-import ./player { choose_room, figure, hold_key, number, open_game, reach_first_balloon }
+import ./player {
+  choose_room, figure, grams_on_bar, hold_key, number, open_game, reach_first_balloon,
+}
 
 with test_tabs
 
@@ -11,7 +13,7 @@ test "the advice follows her up to a balloon and down again" {
   expect becomes_true(5s, () => figure(tab, "advice").ends_with("Leap!"))
 
   // With ten pieces on she weighs 4,050, and a quarter more than that is 5,062.
-  expect 4950 < number(tab, "grip") <= 5062
+  expect 4950 < grams_on_bar(tab, "now") <= 5062
   expect becomes_true(5s, () => figure(tab, "advice").starts_with("Run back and forth"))
 }
 

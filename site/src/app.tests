@@ -1,7 +1,7 @@
 import test_tabs { css, wait }
 import ./player {
-  color_in, figure, hold_key, number, open_game, reach_first_balloon, run_under_first_balloon,
-  win_bedroom,
+  color_in, figure, grams_on_bar, hold_key, number, open_game, reach_first_balloon,
+  run_under_first_balloon, win_bedroom,
 }
 
 with test_tabs
@@ -29,12 +29,12 @@ test "a pause keeps her hanging, and she carries on from there" {
   tab = open_game()
   reach_first_balloon(tab)
   tab.press("p")
-  grip = number(tab, "grip")
+  grip = grams_on_bar(tab, "now")
   wait(2s)
-  expect number(tab, "grip") == grip
+  expect grams_on_bar(tab, "now") == grip
   tab.click("Resume")
   wait(100ms)
-  expect grip - 100 < number(tab, "grip") < grip
+  expect grip - 100 < grams_on_bar(tab, "now") < grip
 }
 
 test "a jump key that's still down doesn't end a pause, or throw her off her balloon" {
@@ -106,7 +106,7 @@ test "restarting puts the foam back, and Space then jumps instead of restarting 
   tab = open_game()
   reach_first_balloon(tab)
   tab.click("Restart the room")
-  expect tab.texts(css(".gauges b")) == ["0%", "0 g", "4,000 g", "0 on her", "0.0 s"]
+  expect tab.texts(css(".gauges b")) == ["0%", "0.0 kg", "4.0 kg", "0 on her", "0.0 s"]
   hold_key(tab, "space", 400ms)
   expect figure(tab, "time") == "0.4 s"
   expect color_in(tab, "#actors", 300, 500) != "clear"

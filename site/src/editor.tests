@@ -20,7 +20,7 @@ test "a new room has only the cat and a wardrobe, which stay, and it plays with 
   tab.click("Add rug")
   tab.click("Play")
   hold_key(tab, "right", 1500ms)
-  expect number(tab, "charge") > 10 and figure(tab, "grip") == "0 g"
+  expect number(tab, "charge") > 10 and figure(tab, "grip") == "0.0 kg"
   expect figure(tab, "advice") == "Without both a rug and a balloon, she'll have to jump for it."
   tab.click("Edit")
   expect corner(tab, "Cat") == (170, 590)

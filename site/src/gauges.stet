@@ -1,12 +1,15 @@
 // The figures above the room.
 import ./play
 import ./rules/attraction { full_charge }
+import ./rules/readings { grip_reading, weight_reading }
 import ./rules/records { whole_tenths }
 
 pub fn clock_text(ticks: Size) -> Text {
   tenths = whole_tenths(ticks)
   "{tenths / 10}.{tenths % 10} s"
 }
+
+fn kilograms_text(tenths: Int) -> Text { "{tenths / 10}.{tenths % 10} kg" }
 
 fn percent(part: Int, whole: Int) -> F64 { 100.0 * F64(part) / F64(max(whole, 1)) }
 
@@ -43,9 +46,11 @@ view GripGauge() {
     class.slipping={play.game.is_slipping()}
   >
     <p>
-      "Grip " <b id="grip">"{@grip.with_commas()} g"</b>
-      <span>"Weight " <b id="weight">"{@weight.with_commas()} g"</b></span>
-      <small id="on-touch">"{@grip_on_touch.with_commas()} g on a balloon"</small>
+      "Grip " <b id="grip">{kilograms_text(grip_reading(@grip, @weight))}</b>
+      <span>"Weight " <b id="weight">{kilograms_text(weight_reading(@weight))}</b></span>
+      <small id="on-touch">
+        "{kilograms_text(grip_reading(@grip_on_touch, @weight))} on a balloon"
+      </small>
     </p>
     <div class="bar">
       <i class="promise" style.width="{percent(@grip_on_touch, full_charge)}%"></i>

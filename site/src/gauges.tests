@@ -1,6 +1,8 @@
 import test_tabs { BoundingBox, BrowserTab, css, wait }
 import ./phones { is_within, open_phone, screens }
-import ./player { color_in, figure, hold_key, number, open_game, reach_first_balloon }
+import ./player {
+  color_in, figure, grams_on_bar, grams_shown, hold_key, number, open_game, reach_first_balloon,
+}
 import ./rules/game { Game }
 import ./rules/referee { grip_by_hand, weight_by_hand, worn_by_hand }
 import ./twin { Turn, Twin, first_climb, leap_right }
@@ -19,8 +21,9 @@ fn share(tab: BrowserTab, gauge: Str, part: Str) -> F64 {
 test "she starts clean and uncharged, and the clock waits for her first move" {
   tab = open_game()
   wait(1s)
-  expect tab.texts(css(".gauges b")) == ["0%", "0 g", "4,000 g", "0 on her", "0.0 s"]
-  expect tab.texts(css(".gauges small")) == ["0 g on a balloon", "24 loose"]
+  expect tab.texts(css(".gauges b")) == ["0%", "0.0 kg", "4.0 kg", "0 on her", "0.0 s"]
+  expect tab.texts(css(".gauges small")) == ["0.0 kg on a balloon", "24 loose"]
+  expect not tab.screen().words().list().has("g")
 
   // In half a second she runs 144, which gains 1,728 and leaks 120, out of 12,000.
   hold_key(tab, "right", 500ms)
@@ -30,9 +33,12 @@ test "she starts clean and uncharged, and the clock waits for her first move" {
 test "the figures and the bars agree with the law while she hangs" {
   tab = open_game()
   reach_first_balloon(tab)
-  (charge, worn, grip) = (number(tab, "charge"), number(tab, "worn"), number(tab, "grip"))
-  expect worn > 0 and number(tab, "weight") == 4000 + 5 * worn
-  expect number(tab, "on-touch") == grip
+  (charge, worn, grip) = (number(tab, "charge"), number(tab, "worn"), grams_on_bar(tab, "now"))
+  expect worn > 0 and grams_on_bar(tab, "mark") == 4000 + 5 * worn
+  expect grams_on_bar(tab, "promise") == grip
+
+  // Her grip is 6,322 g, and she weighs 4,045.
+  expect tab.texts(css("#grip, #weight, #on-touch")) == ["6.3 kg", "4.1 kg", "6.3 kg on a balloon"]
 
   // The charge is shown to the nearest percent, and half of one is worth up to 60 grams.
   expect (grip - charge * 120 * 20 / (20 + worn)).abs() <= 60
@@ -44,7 +50,7 @@ test "the figures and the bars agree with the law while she hangs" {
 
 fn keeps_the_rules(tab: BrowserTab) -> Bool {
   is_holding = tab.count(css(".holding")) == 1
-  is_holding == (number(tab, "grip") >= number(tab, "weight"))
+  is_holding == (grams_shown(tab, "grip") >= grams_shown(tab, "weight"))
     and number(tab, "worn") + number(tab, "loose") == 24
 }
 
@@ -55,7 +61,7 @@ test "in every frame, she holds on just when the displayed grip bears her weight
   always(
     () => keeps_the_rules(tab),
     () => {
-      while number(tab, "grip") >= number(tab, "weight") {
+      while grams_shown(tab, "grip") >= grams_shown(tab, "weight") {
         expect color_in(tab, "#actors", 680, 450) != "clear"
         wait(250ms)
       }
@@ -66,8 +72,8 @@ test "in every frame, she holds on just when the displayed grip bears her weight
 
   // She has dropped onto the box.
   expect color_in(tab, "#actors", 680, 530) != "clear"
-  expect share(tab, ".grip", ".promise").is_near(F64(number(tab, "on-touch")) / 12_000.0, 0.01)
-  expect number(tab, "grip") < number(tab, "on-touch") / 4
+  expect share(tab, ".grip", ".promise").is_near(F64(grams_shown(tab, "on-touch")) / 12_000.0, 0.01)
+  expect grams_shown(tab, "grip") < grams_shown(tab, "on-touch") / 4
 }
 
 test "the radiator empties the charge and the foam together" {
@@ -75,7 +81,8 @@ test "the radiator empties the charge and the foam together" {
   hold_key(tab, "right", 900ms)
   hold_key(tab, "left", 1200ms)
   expect (figure(tab, "worn"), figure(tab, "loose"), figure(tab, "weight"))
-    == ("4 on her", "20 loose", "4,020 g")
+    == ("4 on her", "20 loose", "4.1 kg")
+  expect grams_on_bar(tab, "mark") == 4020
   always(
     () => (number(tab, "charge") == 0) == (number(tab, "worn") == 0),
     () => hold_key(tab, "left", 600ms),
@@ -83,8 +90,13 @@ test "the radiator empties the charge and the foam together" {
   expect (figure(tab, "charge"), figure(tab, "loose")) == ("0%", "24 loose")
 }
 
-fn grams(amount: Int) -> Text {
-  if amount < 1000 { "{amount} g" } else { "{amount / 1000},{(amount % 1000).zero_pad(3)} g" }
+// Tries every figure. Of those on the same side of her weight, it takes the nearest, or the higher
+// of two. So her weight itself gets the lowest that would hold her.
+fn kilograms(grams: Int, weight: Int) -> Text {
+  figures = List.filled_by(121, step => 100 * step).filter(it => (it < weight) == (grams < weight))
+  nearest = figures.min_by(it => ((it - grams).abs(), -it)) else panic("each side has a figure")
+  expect (nearest - grams).abs() < 100
+  "{(F64(nearest) / 1000.0).to_fixed(1)} kg"
 }
 
 fn expect_exact_figures(tab: BrowserTab, game: Game) {
@@ -93,18 +105,19 @@ fn expect_exact_figures(tab: BrowserTab, game: Game) {
   on_touch = game.scene.charge * 20 / (20 + worn)
   loose = game.scene.foam.pieces.size - worn
   expect tab.texts(css("#grip, #weight, #on-touch, #worn, #loose")) == [
-    grams(grip),
-    grams(weight),
-    "{grams(on_touch)} on a balloon",
+    kilograms(grip, weight),
+    kilograms(weight, weight),
+    "{kilograms(on_touch, weight)} on a balloon",
     "{worn} on her",
     "{loose} loose",
   ]
+  expect ["now", "mark", "promise"].map(part => grams_on_bar(tab, part)) == [grip, weight, on_touch]
   expect (tab.count(css(".holding")) == 1) == (game.hold is not :free)
   expect share(tab, ".grip", ".now").is_near(F64(grip) / 12_000.0, 0.001)
   expect share(tab, ".grip", ".mark").is_near(F64(weight) / 12_000.0, 0.01)
 }
 
-test "every frame shows the very grip that decides her hold, as she runs, hangs, leaps and slips" {
+test "every frame shows the grip that decides her hold, as she runs, hangs, leaps and slips" {
   set_time_limit(120s)
   var twin = Twin(:bedroom), holds = List<Text>()
   twin.play(first_climb + [leap_right, Turn { frames: 60 }], (tab, game) => {

@@ -12,8 +12,21 @@ pub fn figure(tab: BrowserTab, id: Str) -> Text { tab.texts(css("#{id}")).join("
 
 // The whole number that a figure starts with.
 pub fn number(tab: BrowserTab, id: Str) -> Int {
-  text = figure(tab, id).replace(",", "").replace("%", "")
+  text = figure(tab, id).replace("%", "")
   text.cut(' ').0.to_int() else panic("#{id} has no number")
+}
+
+// The grams that a figure in kilograms stands for.
+pub fn grams_shown(tab: BrowserTab, id: Str) -> Int {
+  kilograms = figure(tab, id).cut_text(" kg").0.to_float() else panic("#{id} isn't in kilograms")
+  (kilograms * 1000.0).round().to_int_clamped()
+}
+
+// The grip's bar isn't rounded, so it gives the exact grams. `part` is "now", "promise" or "mark".
+pub fn grams_on_bar(tab: BrowserTab, part: Str) -> Int {
+  style = tab.attribute(css(".grip .{part}"), "style") else panic(".{part} has no style")
+  percent = style.cut(':').1?.cut('%').0.trim().to_float() else panic(".{part} has no percentage")
+  (percent * 120.0).round().to_int_clamped()
 }
 
 pub fn hold_key(tab: BrowserTab, key: Str, time: Duration) {

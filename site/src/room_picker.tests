@@ -1,6 +1,7 @@
 import test_tabs { BrowserTab, css, open_blank_tab, wait }
 import ./player {
-  choose_room, figure, number, open_game, reach_first_balloon, records_shown, win_bedroom,
+  choose_room, figure, grams_on_bar, number, open_game, reach_first_balloon, records_shown,
+  win_bedroom,
 }
 
 with test_tabs
@@ -41,10 +42,10 @@ test "looking at the rooms pauses a climb, and doesn't lose it" {
   tab = open_game()
   reach_first_balloon(tab)
   tab.press("l")
-  grip = figure(tab, "grip")
+  grip = grams_on_bar(tab, "now")
   wait(1s)
   tab.click("Close")
-  expect figure(tab, "grip") == grip and tab.is_visible("Resume")
+  expect grams_on_bar(tab, "now") == grip and tab.is_visible("Resume")
 }
 
 test "records that can't be read are as good as none" {

@@ -1,7 +1,8 @@
 import test_tabs { BrowserTab, css, wait }
 import ./phones { is_within, open_phone }
 import ./player {
-  choose_room, color_in, figure, hold_key, number, open_game, pixel_in, reach_first_balloon,
+  choose_room, color_in, figure, grams_on_bar, grams_shown, hold_key, number, open_game, pixel_in,
+  reach_first_balloon,
 }
 import ./rules/cat { Steer }
 import ./rules/foam { Piece, place_on_fur }
@@ -51,10 +52,10 @@ test "the bedroom's signs fade after a win that's quicker than they are" {
 test "the balloons glow only while she could hold one" {
   tab = open_game()
   hold_key(tab, "right", 700ms)
-  expect number(tab, "on-touch") < number(tab, "weight")
+  expect grams_shown(tab, "on-touch") < grams_shown(tab, "weight")
   expect color_in(tab, "#actors", 948, 260) == "clear"
   hold_key(tab, "left", 1s)
-  expect number(tab, "on-touch") >= number(tab, "weight")
+  expect grams_shown(tab, "on-touch") >= grams_shown(tab, "weight")
   expect color_in(tab, "#actors", 948, 260) != "clear"
 }
 
@@ -77,9 +78,9 @@ test "the dial on her balloon shows the grip that she has to spare" {
   wait(500ms)
 
   // The whole dial has an area of about 800.
-  spare = number(tab, "grip") - number(tab, "weight")
+  spare = grams_on_bar(tab, "now") - grams_on_bar(tab, "mark")
   expect spare > 1500
-  expect (dial_area(tab) - 800 * spare / (12_000 - number(tab, "weight"))).abs() < 45
+  expect (dial_area(tab) - 800 * spare / (12_000 - grams_on_bar(tab, "mark"))).abs() < 45
 }
 
 test "foam is drawn where it lies, and then in the pile by the radiator" {
