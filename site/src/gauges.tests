@@ -1,4 +1,5 @@
 import test_tabs { BoundingBox, BrowserTab, css, wait }
+import ./builder { fill_in, in_house, open_editor }
 import ./phones { is_within, open_phone, screens }
 import ./player {
   color_in, figure, grams_on_bar, grams_shown, hold_key, number, open_game, reach_first_balloon,
@@ -10,6 +11,8 @@ import ./twin { Turn, Twin, first_climb, leap_right }
 with test_tabs
 
 expect [0, 11, 12, 1499].map(ticks => clock_text(ticks)) == ["0.0 s", "0.0 s", "0.1 s", "12.4 s"]
+
+fn readings(tab: BrowserTab) -> List<Text> { tab.texts(css("#grip, #weight, #on-touch")) }
 
 // How far along its bar something ends, from 0 to 1.
 fn share(tab: BrowserTab, gauge: Str, part: Str) -> F64 {
@@ -38,7 +41,7 @@ test "the figures and the bars agree with the law while she hangs" {
   expect grams_on_bar(tab, "promise") == grip
 
   // Her grip is 6,322 g, and she weighs 4,045.
-  expect tab.texts(css("#grip, #weight, #on-touch")) == ["6.3 kg", "4.1 kg", "6.3 kg on a balloon"]
+  expect readings(tab) == ["6.3 kg", "4.1 kg", "6.3 kg on a balloon"]
 
   // The charge is shown to the nearest percent, and half of one is worth up to 60 grams.
   expect (grip - charge * 120 * 20 / (20 + worn)).abs() <= 60
@@ -162,5 +165,79 @@ test "on any screen, a long time fits inside its gauge, and keeps off its edges"
 
     // There's room for another digit too, so "100.0 s" needn't be waited for.
     expect is_within(BoundingBox { ..time, width: time.width * 1.21 }, inside)
+  }
+}
+
+fn add_long_rug(tab: BrowserTab) {
+  tab.click("Add rug")
+  fill_in(tab, "Width", "1280")
+}
+
+fn add_heap(tab: BrowserTab, pieces: Int) {
+  tab.click("Add foam")
+  fill_in(tab, "Pieces", "{pieces}")
+}
+
+// From a new room's start she runs right and back, clear of both walls, and is left running.
+fn run_there_and_back(tab: BrowserTab) {
+  tab.click("Play")
+  hold_key(tab, "right", 2800ms)
+  tab.key_down("left")
+  wait(2s)
+}
+
+test "a full charge is 12.0 kg on a balloon, and half of that with 20 pieces on" {
+  set_time_limit(120s)
+  tab = open_editor("New room")
+  add_long_rug(tab)
+  run_there_and_back(tab)
+  expect readings(tab) == ["0.0 kg", "4.0 kg", "12.0 kg on a balloon"]
+  tab.key_up("left")
+
+  tab.click("Edit")
+  add_heap(tab, 20)
+  run_there_and_back(tab)
+  expect (figure(tab, "charge"), figure(tab, "worn")) == ("100%", "20 on her")
+  expect readings(tab) == ["0.0 kg", "4.1 kg", "6.0 kg on a balloon"]
+}
+
+test "she weighs 5.0 kg with 200 pieces on, until she touches a radiator" {
+  set_time_limit(120s)
+  tab = open_editor("New room")
+  add_long_rug(tab)
+  add_heap(tab, 200)
+  tab.click("Add radiator")
+  for _ in 0..20 { tab.press_in("Radiator 1", "shift+left") }
+  run_there_and_back(tab)
+
+  // It takes a second lap to gather it all.
+  tab.key_up("left")
+  hold_key(tab, "right", 1500ms)
+  tab.key_down("left")
+  wait(1500ms)
+  expect figure(tab, "worn") == "200 on her"
+  expect readings(tab) == ["0.0 kg", "5.0 kg", "1.1 kg on a balloon"]
+  wait(2s)
+  expect readings(tab) == ["0.0 kg", "4.0 kg", "0.0 kg on a balloon"]
+}
+
+test "on any screen, each figure that's shown fits inside its gauge, clear of the others" {
+  set_time_limit(120s)
+  tab = open_phone(390, 664)
+  in_house(tab, "New room")
+  add_long_rug(tab)
+  run_there_and_back(tab)
+  expect figure(tab, "charge") == "100%"
+  for (width, height) in screens + [(1280, 800)] {
+    tab.resize(width, height)
+    for name in ["charge", "grip", "foam", "time"] {
+      gauge = tab.bounding_box(css(".gauge.{name}"))
+      figures = tab.bounding_boxes(css(".gauge.{name} :is(b, small)"))
+      expect figures.all(box => is_within(box, gauge))
+    }
+
+    // There's room for a grip of "12.0 kg" too.
+    grip = tab.bounding_box(css("#grip"))
+    expect grip.x + grip.width * 1.2 < tab.bounding_box(css(".grip span")).x
   }
 }

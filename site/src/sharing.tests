@@ -1,6 +1,6 @@
 import test_tabs { BrowserTab, css, open_tab, wait }
 import ./builder { in_house, open_editor, own_rooms_shown, save_room, start_afresh, won_copy }
-import ./player { choose_room, figure, open_game, records_shown, win_bedroom }
+import ./player { choose_room, figure, open_game, reach_first_balloon, records_shown, win_bedroom }
 import ./rules/layout { Layout }
 import ./rules/link { forged }
 import ./rules/thing { Thing }
@@ -141,4 +141,22 @@ test "a damaged link says so, opens the first room that isn't won, and changes n
 
   expect tab.stored_keys(:local) == ["records"] and tab.stored(:local, "records") == records
   expect own_rooms_shown(tab) == ["Den Fastest 10.0 s · Roundest 2 pieces"]
+}
+
+// A copy of the bedroom, which was shared while the gauge still showed grams.
+const old_link =
+  "/#room=MuRyDIPfMNt9PrZYGlpvw6sncyA8Yj5kZW48L2I-ICYgNTAlICMxGcICgpWGTtHAjGmqBOVE5E6LrfiywH"
+    + "Na4BksARmKAsHbdRjc4BkGBBj6wjXewL7JGHjgGWwCGSYCwQhgGZAB4Bi-GYoCwFAv4BhGGYoCwfIA4OAZqAIZVA"
+    + "HB8gDg4Bl6AxkEAcG2HgTgGVgCGYoCwbYeEOAZIAMZigLBth4E4BmiAxmKAg"
+
+test "an old link still opens, and the same keys win it in the same time" {
+  set_time_limit(120s)
+  tab = open_as_friend(old_link)
+  expect figure(tab, "to-beat") == "Time to beat 5.8 s"
+  reach_first_balloon(tab)
+  expect (figure(tab, "grip"), figure(tab, "on-touch")) == ("6.3 kg", "6.3 kg on a balloon")
+
+  start_afresh(tab)
+  win_bedroom(tab)
+  expect figure(tab, "result") == "On the wardrobe in 5.8 s, wearing 9 pieces of foam."
 }
