@@ -17,7 +17,7 @@ canvas {
   object-position: inherit;
 }
 
-/* It's level with the top of the wardrobe, and has the color of the glow there. */
+/* It has the color of the glow on top of the wardrobe. */
 .arrow {
   position: absolute;
   display: grid;
@@ -33,6 +33,7 @@ canvas {
   opacity: 0.9;
 }
 
+.above { translate: 0 -100%; }
 .left { left: 6px; }
 .right { right: 6px; }
 

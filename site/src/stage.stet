@@ -5,14 +5,16 @@ import page
 import ./art/frame { draw_frame }
 import ./art/furniture { draw_backdrop }
 import ./art/pen { fresh_pen, keep_painted }
-import ./art/signs { draw_signs }
+import ./art/signs { draw_signs, top_of_signs }
 import ./cards { Cards }
 import ./play
 import ./rules/room { room_height, room_width }
 
+live has_signs = play.place == :house(:bedroom)
+
 fn paint_actors(canvas: HTMLCanvasElement) {
   if fresh_pen(canvas) is some(pen) {
-    if play.place == :house(:bedroom) { draw_signs(pen, play.game, play.marks.won) }
+    if @has_signs { draw_signs(pen, play.game, play.marks.won) }
     play.marks.draw(pen, play.game.seconds())
     draw_frame(pen, play.game)
   }
@@ -41,6 +43,12 @@ fn way_to_wardrobe(width_shown: F64) -> Side? {
   left = (room_width - width_shown) * pan() / 100.0
   if wardrobe.right <= left { return :left }
   if wardrobe.left >= left + width_shown { :right } else { none }
+}
+
+// The arrow is level with the wardrobe's top. Where there are signs, it stands above them all
+// instead, and stays there so as not to jump when they fade.
+fn arrow_level() -> F64 {
+  if @has_signs { top_of_signs(play.game) } else { play.game.scene.room.wardrobe.top }
 }
 
 pub view Stage() {
@@ -79,9 +87,10 @@ pub view Stage() {
     if way_to_wardrobe(@width_shown) is some(side) {
       <div
         class="arrow {side.name}"
+        class.above={@has_signs}
         role="img"
         aria-label="The wardrobe is to the {side.name}"
-        style.top="{play.game.scene.room.wardrobe.top / room_height * 100.0}%"
+        style.top="{arrow_level() / room_height * 100.0}%"
       >
         <Icon name={if side == :left { icons.arrow_left } else { icons.arrow_right }}/>
       </div>

@@ -1,4 +1,5 @@
-import test_tabs { BrowserTab, css, wait }
+import test_tabs { BoundingBox, BrowserTab, css, wait }
+import ./builder { in_house }
 import ./phones { is_within, open_phone }
 import ./player {
   choose_room, color_in, figure, grams_on_bar, grams_shown, hold_key, number, open_game, pixel_in,
@@ -229,4 +230,61 @@ test "on an upright phone, an arrow points to the wardrobe just while none of it
   twin.tab.resize(664, 390)
   wait(100ms)
   expect twin.tab.count(css(".arrow")) == 0
+}
+
+// The arrow's place in the room, when she's at `cat_x`.
+fn arrow_in_room(tab: BrowserTab, cat_x: F64) -> BoundingBox {
+  (stage, arrow) = (tab.bounding_box(css(".stage")), tab.bounding_box(css(".arrow")))
+  expect is_within(arrow, stage)
+  scale = 720.0 / stage.height
+  left = (1280.0 - stage.width * scale) * ((cat_x - 320.0) / 640.0).clamp(0, 1)
+  BoundingBox {
+    x: left + (arrow.x - stage.x) * scale,
+    y: (arrow.y - stage.y) * scale,
+    width: arrow.width * scale,
+    height: arrow.height * scale,
+  }
+}
+
+// Whether a sign's paper is drawn at a place in the room, even if a narrow screen leaves it out.
+fn has_sign_at(tab: BrowserTab, x: F64, y: F64) -> Bool {
+  canvas = tab.bounding_box(css("#actors"))
+  color = tab.color_at(css("#actors"), x / 1280.0 * canvas.width, y / 720.0 * canvas.height)
+  (color.r, color.g, color.b) == (0xff, 0xf4, 0xde)
+}
+
+fn expect_no_sign_under_arrow(tab: BrowserTab, game: Game) {
+  if tab.count(css(".arrow")) == 0 { return }
+  balloon = game.scene.balloons[0].center
+  expect has_sign_at(tab, balloon.x, balloon.y - 90.0)
+
+  // A sign is wider than the arrow and 34 high, so it would be under one of its sides.
+  arrow = arrow_in_room(tab, game.scene.cat.feet.x)
+  for x in [arrow.x, arrow.x + arrow.width] {
+    for step in 0..=8 {
+      expect not has_sign_at(tab, x, arrow.y + arrow.height * F64(step) / 8.0)
+    }
+  }
+}
+
+test "the arrow hides none of the bedroom's signs, at the start or as she runs to the right" {
+  set_time_limit(180s)
+  (width, height) = each((390, 664), (360, 640), (320, 568), (375, 600), (430, 930))
+  var twin = Twin.in_tab(open_phone(width, height), :bedroom)
+  expect twin.tab.name_of(css(".arrow")) == "The wardrobe is to the right"
+  twin.play(
+    [Turn { frames: 2 }, Turn { steer: :right, frames: 36 }],
+    expect_no_sign_under_arrow,
+    stride: 3,
+  )
+  expect twin.tab.count(css(".arrow")) == 0
+}
+
+test "in a room with no signs, the arrow is level with the top of the wardrobe" {
+  set_time_limit(120s)
+  tab = open_phone(390, 664)
+  in_house(tab, "Copy The Bedroom")
+  tab.click("Play")
+  arrow = arrow_in_room(tab, 300)
+  expect (arrow.y + arrow.height / 2.0).is_near(250, 1)
 }

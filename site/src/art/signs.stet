@@ -5,6 +5,7 @@ import ../rules/vector { Vector }
 import ./pen { Pen }
 
 const seconds_shown = 5.0
+const sign_height = 42.0
 
 // The clock stops when she wins, so from then on they fade by the time since `won`.
 pub fn draw_signs(pen: Pen, game: Game, won: F64?) {
@@ -17,6 +18,12 @@ pub fn draw_signs(pen: Pen, game: Game, won: F64?) {
       draw_sign(pen, text)
     })
   }
+}
+
+// The top edge of the highest sign, whether or not they have faded.
+pub fn top_of_signs(game: Game) -> F64 {
+  highest = signs_for(game).map(((point, _)) => point.y).min() else panic("the wardrobe has a sign")
+  highest - sign_height
 }
 
 fn signs_for(game: Game) -> List<(Vector, Text)> {
@@ -45,7 +52,7 @@ fn signs_for(game: Game) -> List<(Vector, Text)> {
 // A paper tag whose point is at the origin.
 fn draw_sign(pen: Pen, text: Str) {
   width = F64(text.size) * 9.0 + 28.0
-  pen.box(-width / 2.0, -42, width, 34, "#fff4de", corner: 8)
+  pen.box(-width / 2.0, -sign_height, width, 34, "#fff4de", corner: 8)
   pen.shape("M-8 -9 L0 0 L8 -9 z", "#fff4de")
   pen.label(text, 0, -19, 17, "#4a2f24")
 }
