@@ -3,7 +3,7 @@ import ./builder {
   corner, fill_in, in_house, open_editor, own_rooms_shown, save_room, start_afresh, won_copy,
 }
 import ./phones { is_within, open_phone, screens }
-import ./player { color_in, figure, hold_key, number, open_game, win_bedroom }
+import ./player { color_in, figure, hold_key, number, open_game, pixel_in, win_bedroom }
 
 with test_tabs
 
@@ -231,4 +231,31 @@ test "random clicks and keys never break the editor" {
   tab = open_editor("Copy The Nursery")
   tab.click("Balloon 2")
   tab.run_random_steps(60)
+}
+
+test "a balloon that's set to drift in 2 or 3 seconds goes there and back 12 or 8 times in 24" {
+  set_time_limit(180s)
+  (seconds, trips) = each((2, 12), (3, 8))
+  tab = open_editor("New room")
+  tab.click("Add balloon")
+  tab.click("Drifts")
+  for _ in 0..4 { tab.press_in("Balloon 1's second place", "shift+right") }
+  fill_in(tab, "Seconds", "{seconds}")
+  expect ["Balloon 1", "Balloon 1's second place"].map(name => corner(tab, name))
+    == [(600, 300), (1000, 300)]
+  tab.click("Play")
+  tab.set_frame_rate(10)
+  start_afresh(tab)
+
+  // Its middle goes from 640 to 1,040, and is looked for a quarter of the way from each end.
+  var is_out = false, returns = 0
+  for _ in 0..240 {
+    wait(100ms)
+    if pixel_in(tab, "#actors", if is_out { 740 } else { 940 }, 350).a == 255 {
+      if is_out { returns += 1 }
+      is_out = not is_out
+    }
+  }
+
+  expect returns == trips and not is_out
 }

@@ -7,6 +7,7 @@ import ./layout { Layout }
 import ./referee { place_of, refereed_step }
 import ./room { ticks_per_second }
 import ./thing { Drift }
+import ./vector { Vector }
 
 // The things that a player does, using nothing but the controls.
 type Move =
@@ -197,6 +198,26 @@ test "a balloon that drifts quickly from wall to wall stays in the room" {
     each(Drift { across: 1200, down: 0, seconds: 2 }, Drift { across: 0, down: 550, seconds: 2 })
   var game = built([:add(:balloon(drift))])
   game.play(:pause(6 * ticks_per_second))
+}
+
+test "a drift keeps to its seconds, however far it swings and whatever walls it bumps" {
+  (across, down) = each((400, 0), (1200, 0), (0, 550), (-1200, -550))
+  for seconds in 2..=20 {
+    var balloon = built([:add(:balloon(Drift { across, down, seconds }))]).scene.balloons[0]
+    (home, way) = (copy balloon.mooring.home, copy balloon.mooring.drift)
+    var is_out = false, returns = 0
+    for now in 1..=12 * seconds * ticks_per_second {
+      balloon.float(F64(now) / 120.0, Vector {})
+      was_out = is_out
+      is_out = (balloon.center - home - way).length() < (balloon.center - home).length()
+      if was_out and not is_out { returns += 1 }
+
+      // By the end of each period it has been over the halfway mark, and back, once more.
+      if now % (seconds * ticks_per_second) == 0 {
+        expect returns == now / (seconds * ticks_per_second) and not is_out
+      }
+    }
+  }
 }
 
 test "a cat who grows too round for a shelf by the ceiling is squeezed off it" {
