@@ -184,7 +184,7 @@ test "long play from every stage of every room keeps the rules, and its foam the
 }
 
 // A new room has the cat at 0 and the wardrobe at 1, and what's added follows those.
-fn built(changes: [Change]) -> Game {
+pub fn built(changes: [Change]) -> Game {
   var layout = Layout.empty()
   for change in changes {
     layout = changed(layout, change) catch _ { panic("it's refused") }
