@@ -1,9 +1,11 @@
 // Play that only a room of a player's own makes possible.
+import random
 import ./cat { Steer }
 import ./changes { Change }
 import ./game { Controls, Event, Game }
 import ./house { built }
 import ./referee { refereed_step }
+import ./thing { Drift }
 
 const long_rug = Change.add(:rug(1280))
 
@@ -46,11 +48,55 @@ test "under any number of balloons she slips, never rises, and is down within a 
 
   game.run_and_jump()
   game.wait_for(:slipped)
-  expect game.seconds().is_near(12.3, 0.1)
+  expect game.seconds().is_near(if is_row { 12.4 } else { 12.3 }, 0.05)
   for _ in 0..120 {
     height = game.scene.cat.feet.y
     expect game.press_for(:straight, 1) == [] and game.scene.cat.feet.y >= height
   }
 
   expect game.scene.cat.feet.y == 650.0
+}
+
+// Up to 12 balloons near the middle of the room, of which some may drift.
+fn random_bunch(first_index: Size, edit rng: random.Rng) -> List<Change> {
+  (spread, down) = (1 + rng.below(20), 10 * rng.below(20))
+  var changes = List<Change>()
+  for index in first_index..=first_index + rng.below(12) {
+    drift = Drift { across: 0, down: 10 * rng.below(20), seconds: 2 + rng.below(6) }
+    changes.extend([
+      :add(:balloon(if rng.below(5) == 0 { drift } else { none })),
+      :drag(index, -2000, 0),
+      :drag(index, 600 + 10 * rng.below(spread), down - 10 * rng.below(spread)),
+    ])
+  }
+
+  changes
+}
+
+test "no bunch of balloons keeps her up without a hold, whatever her charge" (seed: u32) {
+  set_time_limit(120s)
+  var rng = random.new(seed)
+  var game = built([long_rug].list() + random_bunch(3, edit rng))
+  game.run_and_jump()
+
+  // She jumps again whenever she lands, until her charge has nearly gone.
+  var ticks_aloft = 0
+  while game.scene.charge > 1000 {
+    _ = refereed_step(edit game, Controls { is_jump_held: true })
+    is_aloft = game.hold is :free and not game.scene.cat.is_on_ground
+    ticks_aloft = if is_aloft { ticks_aloft + 1 } else { 0 }
+    expect ticks_aloft < 4 * 120
+  }
+}
+
+test "several balloons still lift a jump to a height that one can't" {
+  (count, is_caught) = each((1, false), (4, true))
+  var changes = [long_rug].list()
+  for index in 3..3 + count {
+    changes.extend([:add(:balloon(none)), :drag(index, 0, -200)])
+  }
+
+  var game = built(changes)
+  game.run_and_jump()
+  expect game.press_for(:straight, 240).has(:caught) == is_caught
 }

@@ -52,6 +52,8 @@ pub fn Cat.center(self) -> Vector { @feet - Vector(0.0, @radius) }
 // that made her rounder could gain her more in distance than it smothered.
 pub fn Cat.belly(self) -> Vector { @feet - Vector(0.0, clean_radius) }
 
+pub spec fn Cat.is_coming_down(self) -> Bool { @velocity.y >= 0.0 }
+
 fn Cat.face(edit self, steer: Steer) {
   if steer != :straight { @facing = steer.sign }
 }

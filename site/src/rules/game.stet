@@ -76,6 +76,12 @@ pub fn Game.step(edit self, controls: Controls) -> List<Event> {
   // Her charge only leaks away, unless she touches a radiator or has just won.
   claim @scene.charge >= before.charge - 8 or is_zapped(before, @scene) or @finish != old @finish
 
+  // A slip starts her down. Without a hold, she then never rises until she jumps or bounces.
+  claim if result.has(:slipped) { @scene.cat.is_coming_down() }
+  claim if old @hold is :free and before.cat.is_coming_down() and not result.has(:jumped) {
+    @scene.cat.feet.y >= before.cat.feet.y and (@scene.cat.is_coming_down() or result.has(:bounced))
+  }
+
   // She wins only on top of the wardrobe, and only once.
   claim if @finish != old @finish {
     old @finish is none and before.room.wardrobe.bears(@scene.cat.feet)

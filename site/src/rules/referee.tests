@@ -2,6 +2,7 @@
 // things are, with its own numbers, so that it shares no mistake with the game.
 import ./foam { Piece }
 import ./game { Controls, Event, Game }
+import ./room { Ledge }
 import ./scene { Scene }
 import ./vector { Vector }
 
@@ -11,6 +12,7 @@ pub fn refereed_step(edit game: Game, controls: Controls) -> List<Event> {
   check_places(before.scene, game.scene)
   check_steering(before, game, controls, events)
   check_hold(before, game, events)
+  check_fall(before, game, events)
   check_foam(before.scene, game.scene, events.has(:zapped))
   check_radiators(before.scene, game.scene, events.has(:zapped))
   events
@@ -83,6 +85,27 @@ fn check_hold(before: Game, after: Game, events: [Event]) {
     furthest = max(apart(belly_of(before.scene), balloon), 24.0 + 40.0)
     expect apart(belly_of(after.scene), balloon) <= furthest + 0.001
   }
+}
+
+// Once she's coming down without a hold, only a jump, a landing or the ceiling slows her.
+fn check_fall(before: Game, after: Game, events: [Event]) {
+  if events.has(:slipped) { expect after.scene.cat.velocity.y > 0.0 }
+  if before.hold is not :free or before.scene.cat.velocity.y < 0.0 or events.has(:jumped) { return }
+  feet = after.scene.cat.feet
+  is_at_ceiling = feet.y <= 2.0 * radius_by_hand(worn_by_hand(before.scene))
+  if not is_at_ceiling and not is_standing(after.scene) {
+    expect after.scene.cat.velocity.y >= before.scene.cat.velocity.y
+  }
+}
+
+fn ledges_of(scene: Scene) -> List<Ledge> {
+  ledges: List<Ledge> = [scene.room.wardrobe, Ledge { left: 0.0, right: 1280.0, top: 650.0 }]
+  ledges + scene.room.furniture.map(piece => piece.ledge)
+}
+
+fn is_standing(scene: Scene) -> Bool {
+  feet = scene.cat.feet
+  ledges_of(scene).any(ledge => ledge.left <= feet.x <= ledge.right and feet.y == ledge.top)
 }
 
 // Whether a loose piece was touching her, once she had moved. A gap is rounded down.
