@@ -1,6 +1,6 @@
 // How the cat runs, jumps and bounces. `foam` is always the number of pieces that she wears.
 import ./attraction { Pieces }
-import ./room { Room, feet_kept_in_room, tick }
+import ./room { Room, feet_kept_in_room, is_in_room, tick }
 import ./vector { Vector }
 
 pub const gravity = 1500.0
@@ -95,6 +95,11 @@ fn Cat.launch(edit self, velocity: Vector) {
 
 // Moves her by gravity and `pull` for a tick. Returns true if she bounced off a ledge.
 pub fn Cat.fall(edit self, pull: Vector, foam: Size, room: Room) -> Bool {
+  proved require is_in_room(@feet) and 24.0 <= @radius <= 160.0
+  claim if old @is_coming_down() and pull.y >= -gravity {
+    @feet.y >= old @feet.y and (@is_coming_down() or result)
+  }
+
   @velocity += (pull + Vector(0.0, gravity)) * tick
 
   // If she has grown too round to fit between a ledge and the ceiling, she's squeezed off it.

@@ -108,7 +108,7 @@ pub fn Game.step(edit self, controls: Controls) -> List<Event> {
   @scene.float_balloons(F64(@ticks) * tick, @hold.balloon(), steer)
   if @hold is :hanging(balloon) {
     @scene.hang(balloon, steer)
-  } else if @scene.roam(steer) {
+  } else if @scene.roam(steer, has_hold: @hold is not :free) {
     events.push(:bounced)
   }
 

@@ -100,6 +100,7 @@ pub data Room {
 // The height of the first ledge that something meets as it falls at `x`, from one y to another.
 pub fn Room.landing(self, x: F64, from: F64, to: F64) -> F64? {
   claim if result is some(top) { 0.0 <= top <= floor_y } else { not (to >= floor_y) }
+  claim if result is some(top) and from <= floor_y { from <= top }
 
   var highest: F64? = if to >= floor_y { floor_y } else { none }
   if @wardrobe.is_crossed(x, from, to) { highest = @wardrobe.top }

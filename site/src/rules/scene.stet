@@ -21,6 +21,9 @@ const paw_reach = 8.0
 
 const slipping_speed = 160.0
 
+// Among any number of balloons, she falls at least this share as hard as under the strongest alone.
+const least_fall = 2.0 / 3.0
+
 pub type Scene {
   pub readonly room: Room,
   pub readonly cat: Cat,
@@ -127,11 +130,14 @@ pub fn Scene.is_on_wardrobe(self) -> Bool { @room.wardrobe.is_under(@cat.feet) }
 pub fn Scene.jump(edit self) -> Bool { @cat.jump() }
 
 // A tick of running or flying. Returns true if she bounced.
-pub fn Scene.roam(edit self, steer: Steer) -> Bool {
+pub fn Scene.roam(edit self, steer: Steer, has_hold: Bool) -> Bool {
   claim @charge >= old @charge - leak_to_air
   claim if @charge > old @charge { @stands_on_rug() and @cat.feet.x != old @cat.feet.x }
+  claim if not has_hold and old @cat.is_coming_down() {
+    @cat.feet.y >= old @cat.feet.y and (@cat.is_coming_down() or result)
+  }
 
-  pull = if @cat.is_on_ground { Vector {} } else { @pull_of_balloons() }
+  pull = if @cat.is_on_ground { Vector {} } else { @pull_of_balloons(has_hold) }
   from = @cat.feet.x
   @cat.steer(steer)
   has_bounced = @cat.fall(pull, @foam.worn(), @room)
@@ -141,13 +147,22 @@ pub fn Scene.roam(edit self, steer: Steer) -> Bool {
   has_bounced
 }
 
-fn Scene.pull_of_balloons(self) -> Vector {
-  var force = Vector {}
+// The balloons' pulls add up. But once she's coming down without a hold, they can't stop her.
+fn Scene.pull_of_balloons(self, has_hold: Bool) -> Vector {
+  claim if not has_hold and @cat.is_coming_down() { result.y >= -gravity }
+
+  var force = Vector {}, strongest = 0.0
   for balloon in @balloons {
-    force += (balloon.center - @cat.belly()).resized(@attraction_to(balloon).grams())
+    grams = @attraction_to(balloon).grams()
+    force += (balloon.center - @cat.belly()).resized(grams)
+    strongest = max(strongest, grams)
   }
 
-  force * (gravity / F64(@weight()))
+  per_gram = gravity / F64(@weight())
+  pull = force * per_gram
+  if has_hold or @cat.velocity.y < 0.0 { return pull }
+  unborne = (gravity - strongest * per_gram).max_ignoring_nan(0.0)
+  Vector(pull.x, pull.y.max_ignoring_nan(unborne * least_fall - gravity))
 }
 
 // A tick of hanging from a balloon, which takes up some of whatever speed she loses.
@@ -171,6 +186,8 @@ pub fn Scene.slip_off(edit self, held: Size) {
 }
 
 pub fn Scene.float_balloons(edit self, seconds: F64, held: Size?, steer: Steer) {
+  claim identical(@cat, old @cat)
+
   for index in 0..@balloons.size {
     tug = if held == index { Vector(steer.sign * 18.0, 18.0) } else { Vector {} }
     @balloons[index].float(seconds, tug)

@@ -15,7 +15,7 @@ fn scene_with(balloons: [Vector], charge: Charge, worn: Size = 0) -> Scene {
 }
 
 fn Scene.run(edit self, steer: Steer, ticks: Int) {
-  for _ in 0..ticks { _ = @roam(steer) }
+  for _ in 0..ticks { _ = @roam(steer, has_hold: @grip() >= @weight()) }
 }
 
 test "running on a rug builds charge" {
