@@ -6,7 +6,7 @@ import widgets/tooltips
 import ./advice { Advice, Help }
 import ./commands { Toolbar }
 import ./editing
-import ./editor { Editor, editor_key_down }
+import ./editor { Editor, editor_key_down, undo_key_down }
 import ./gauges { Gauges, clock_text }
 import ./input { button_for }
 import ./play
@@ -22,6 +22,7 @@ fn key_down(event: KeyEvent) {
   // A Mac doesn't report a key that's let go while Command is down.
   if event.meta { play.step_away() }
   if editing.room is not none {
+    if undo_key_down(event) { return }
     editor_key_down(event)
   } else if event.ctrl or event.alt or event.meta {
     return

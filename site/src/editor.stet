@@ -1,8 +1,8 @@
 // The screen on which a room is built.
-import browser
 import icons { Icon }
+import widgets/shortcuts
 import ./board { Board }
-import ./commands { Tool }
+import ./commands { Command, Tool }
 import ./dragging
 import ./editing
 import ./inspector { Inspector }
@@ -12,6 +12,7 @@ import ./rules/layout { most_foam }
 import ./rules/own_room { OwnRoom }
 import ./rules/thing { Shape, grid }
 import ./sharing { share }
+import ./typing
 import ./words { noun_for }
 
 // The arrows and Delete work wherever the focus is, so a thing can be moved as soon as it's added.
@@ -32,22 +33,42 @@ pub fn editor_key_down(event: KeyEvent) {
   event.prevent_default()
 }
 
-// A finger doesn't always take the focus from a field, and what was typed there would be lost.
-fn finish_typing(event: PointerEvent) {
-  is_on_field = browser.event_of(event.handle)?.target?.as<HTMLInputElement>() is not none
-  if not is_on_field and document.active_element?.as<HTMLInputElement>() is some(field) {
-    field.blur()
+// The shortcuts' listener leaves these keys to a field that has the cursor, so they're heard here.
+pub fn undo_key_down(event: KeyEvent) -> Bool {
+  keys = shortcuts.keys_of(event)
+  command = [Command.undo, Command.redo].first_where(it => keys == it.keys) else return false
+  event.prevent_default()
+  if event.repeat { return true }
+  if not typing.is_under_way() {
+    commands.run(command)
+  } else if command == :undo {
+    typing.take_back()
   }
+
+  true
 }
 
 pub view Editor(room: OwnRoom) {
   live layout = dragging.preview else room.layout
   live foam = room.layout.things.sum(thing => thing.pieces())
 
-  <div class="editor" on.pointerdown={finish_typing(event)}>
+  <div
+    class="editor"
+    on.beforeinput={typing.replace_browser_undo(event.handle)}
+    on.input={typing.begin()}
+    on.change={typing.enter()}
+    on.keydown.enter={typing.enter()}
+    on.focusout={typing.end()}
+    on.pointerdown={typing.leave_field(event)}
+  >
     <header>
       <Tool command={:rooms} icon={icons.house}/>
-      <input aria-label="Name" value={room.name[..]} on.change={editing.rename(value)}/>
+      <input
+        aria-label="Name"
+        value={room.name[..]}
+        data-entered={room.name[..]}
+        on.change={editing.rename(value)}
+      />
       <Tool command={:undo} icon={icons.undo_2} aria-disabled={not editing.can_undo}/>
       <Tool command={:redo} icon={icons.redo_2} aria-disabled={not editing.can_redo}/>
       <button on.click={share(room)}>"Share"</button>

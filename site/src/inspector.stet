@@ -112,7 +112,14 @@ view Amount(label: Str, amount: Int, step: Int = 1, on.set: Int) {
     <button class="icon" aria-label="Less {label.lower_ascii()}" on.click={set(amount - step)}>
       <Icon name={icons.minus}/>
     </button>
-    <input type="number" aria-label={label} step={step} value={amount} on.change={set(value)}/>
+    <input
+      type="number"
+      aria-label={label}
+      step={step}
+      value={amount}
+      data-entered="{amount}"
+      on.change={set(value)}
+    />
     <button class="icon" aria-label="More {label.lower_ascii()}" on.click={set(amount + step)}>
       <Icon name={icons.plus}/>
     </button>
