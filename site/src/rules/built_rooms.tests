@@ -6,6 +6,7 @@ import ./game { Controls, Event, Game }
 import ./house { built }
 import ./referee { refereed_step }
 import ./thing { Drift }
+import ./vector { Vector }
 
 const long_rug = Change.add(:rug(1280))
 
@@ -99,4 +100,46 @@ test "several balloons still lift a jump to a height that one can't" {
   var game = built(changes)
   game.run_and_jump()
   expect game.press_for(:straight, 240).has(:caught) == is_caught
+}
+
+// Low boxes beside a low wardrobe, and a rug, at 2 and 3.
+fn easy_climb() -> List<Change> {
+  [Change.add(:furniture(:boxes, 120)), long_rug, Change.set_height(1, 200)]
+    + List.filled(7, Change.nudge(2, 50, 0))
+}
+
+test "she wins on the wardrobe and stays there, with a balloon over the cushion or without" {
+  over_cushion = balloon_at(4, right: 10) + List.filled(2, Change.nudge(4, 0, 10))
+  (balloon, tenths) = each((over_cushion, 31), (List<Change>(), 30))
+  var game = built(easy_climb() + balloon)
+  var events = game.press_for(:right, 216)
+  game.press_jump()
+  for _ in 0..180 {
+    events.append(refereed_step(edit game, Controls { steer: :right, is_jump_held: true }))
+  }
+
+  events.append(game.press_for(:straight, 600))
+  expect game.finish is some(finish) and finish.ticks / 12 == tenths
+  expect events.has(:caught) == (not balloon.is_empty()) and not events.has(:slipped)
+  expect (game.scene.cat.feet - Vector(1140.0, 450.0)).length() < 10.0
+}
+
+test "she comes up through a shelf to a balloon, and holds on with her feet on it" {
+  var game = built(
+    [Change.add(:furniture(:shelf, 200)), Change.set_height(2, 120), long_rug]
+      + balloon_at(4, down: 2)
+  )
+  game.run_and_jump()
+  while game.scene.cat.feet.y > 530.0 {
+    _ = game.press_for(:straight, 1)
+    expect game.seconds() < 5.0
+  }
+
+  while not game.press_for(:straight, 1).has(:slipped) {
+    expect game.scene.cat.feet.y <= 530.0 and game.hold is :hanging(_)
+  }
+
+  expect not game.scene.could_hold()
+  expect game.press_for(:straight, 120) == []
+  expect game.scene.cat.is_on_ground and game.scene.cat.feet.y == 530.0
 }
