@@ -143,3 +143,23 @@ test "she comes up through a shelf to a balloon, and holds on with her feet on i
   expect game.press_for(:straight, 120) == []
   expect game.scene.cat.is_on_ground and game.scene.cat.feet.y == 530.0
 }
+
+test "no play among balloons and shelves takes her down through one" (seed: u32) {
+  set_time_limit(120s)
+  var rng = random.new(seed), changes = [long_rug].list()
+  for index in 3..7 {
+    changes.extend([
+      :add(:furniture(:shelf, 10 + 10 * rng.below(30))),
+      :drag(index, -2000, 0),
+      :drag(index, 500 + 10 * rng.below(25), 10 * rng.below(30) - 150),
+    ])
+  }
+
+  var game = built(changes + random_bunch(7, edit rng))
+  game.run_and_jump()
+  _ = game.press_for(:straight, 240)
+  for _ in 0..12 {
+    if rng.below(3) == 0 { game.press_jump() }
+    _ = game.press_for(Steer.all[rng.below(3)], rng.below(120))
+  }
+}

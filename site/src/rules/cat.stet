@@ -1,6 +1,6 @@
 // How the cat runs, jumps and bounces. `foam` is always the number of pieces that she wears.
 import ./attraction { Pieces }
-import ./room { Room, feet_kept_in_room, is_in_room, tick }
+import ./room { Ledge, Room, feet_kept_in_room, is_in_room, tick }
 import ./vector { Vector }
 
 pub const gravity = 1500.0
@@ -53,6 +53,18 @@ pub fn Cat.center(self) -> Vector { @feet - Vector(0.0, @radius) }
 pub fn Cat.belly(self) -> Vector { @feet - Vector(0.0, clean_radius) }
 
 pub spec fn Cat.is_coming_down(self) -> Bool { @velocity.y >= 0.0 }
+
+pub spec fn Cat.has_sunk(self, before: Cat, room: Room) -> Bool {
+  @has_sunk_through(before, room.wardrobe)
+    or any piece in room.furniture { @has_sunk_through(before, piece.ledge) }
+}
+
+// It doesn't count if she had grown too round to fit between that ledge and the ceiling.
+spec fn Cat.has_sunk_through(self, before: Cat, ledge: Ledge) -> Bool {
+  ledge.left <= @feet.x <= ledge.right
+    and before.feet.y <= ledge.top < @feet.y
+    and 2.0 * before.radius <= ledge.top
+}
 
 fn Cat.face(edit self, steer: Steer) {
   if steer != :straight { @facing = steer.sign }

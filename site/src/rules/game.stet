@@ -82,6 +82,9 @@ pub fn Game.step(edit self, controls: Controls) -> List<Event> {
     @scene.cat.feet.y >= before.cat.feet.y and (@scene.cat.is_coming_down() or result.has(:bounced))
   }
 
+  // With a hold or without, her feet never go down through the wardrobe or the furniture.
+  claim not @scene.cat.has_sunk(before.cat, before.room)
+
   // She wins only on top of the wardrobe, and only once.
   claim if @finish != old @finish {
     old @finish is none and before.room.wardrobe.bears(@scene.cat.feet)

@@ -54,6 +54,14 @@ fn check_places(before: Scene, after: Scene) {
 
   // She's too slow to skip over a radiator, which is 76 high.
   expect apart(before.cat.feet, after.cat.feet) < 38.0
+
+  // She goes down through a ledge only if she's too round to fit between it and the ceiling.
+  (from, to) = (before.cat.feet, after.cat.feet)
+  for ledge in ledges_of(after) {
+    if ledge.left <= to.x <= ledge.right and from.y <= ledge.top < to.y {
+      expect ledge.top < 2.0 * radius_by_hand(worn_by_hand(before))
+    }
+  }
 }
 
 // She faces the way that she was last steered, this tick included, and that's the way she leaps.
