@@ -163,3 +163,18 @@ test "no play among balloons and shelves takes her down through one" (seed: u32)
     _ = game.press_for(Steer.all[rng.below(3)], rng.below(120))
   }
 }
+
+test "a balloon that drifts down through her shelf leaves her on it, once it's too far to hold" {
+  drift = Drift { across: 0, down: 280, seconds: 8 }
+  var game = built([
+    :add(:furniture(:shelf, 200)),
+    :set_height(2, 210),
+    long_rug,
+    :add(:balloon(drift)),
+    :drag(4, 140, 30),
+  ])
+  _ = game.press_for(:straight, 480)
+  game.run_and_jump()
+  game.wait_for(:slipped)
+  expect game.scene.could_hold() and game.scene.cat.feet.y == 440.0
+}

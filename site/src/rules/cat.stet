@@ -108,14 +108,14 @@ fn Cat.launch(edit self, velocity: Vector) {
 // Moves her by gravity and `pull` for a tick. Returns true if she bounced off a ledge.
 pub fn Cat.fall(edit self, pull: Vector, foam: Size, room: Room) -> Bool {
   proved require is_in_room(@feet) and 24.0 <= @radius <= 160.0
+  claim not @has_sunk(old self, room)
   claim if old @is_coming_down() and pull.y >= -gravity {
     @feet.y >= old @feet.y and (@is_coming_down() or result)
   }
 
   @velocity += (pull + Vector(0.0, gravity)) * tick
 
-  // If she has grown too round to fit between a ledge and the ceiling, she's squeezed off it.
-  from = max(@feet.y, 2.0 * @radius)
+  from = @height_that_fits()
   @move_between_walls(bounciness_with(foam))
 
   top = room.landing(@feet.x, from, @feet.y) else {
@@ -132,6 +132,9 @@ pub fn Cat.fall(edit self, pull: Vector, foam: Size, room: Room) -> Bool {
   not @is_on_ground
 }
 
+// If she has grown too round to fit between a ledge and the ceiling, she's squeezed off it.
+fn Cat.height_that_fits(self) -> F64 { max(@feet.y, 2.0 * @radius) }
+
 fn Cat.move_between_walls(edit self, bounciness: F64) {
   wanted = @feet + @velocity * tick
   @feet = feet_kept_in_room(wanted, @radius)
@@ -140,13 +143,22 @@ fn Cat.move_between_walls(edit self, bounciness: F64) {
 }
 
 // Swings her belly toward the place that's `length` below `pivot`. She never swings further out
-// than that, or than she already is, so a hard landing can't tear her off a balloon.
-pub fn Cat.swing_under(edit self, pivot: Vector, length: F64, steer: Steer) {
+// than that, or than she already is, so a hard landing can't tear her off a balloon. But a ledge
+// stops her feet, wherever the balloon goes.
+pub fn Cat.swing_under(edit self, pivot: Vector, length: F64, steer: Steer, room: Room) {
+  proved require is_in_room(@feet) and 24.0 <= @radius <= 160.0
+  claim not @has_sunk(old self, room)
+
   @face(steer)
+  from = @height_that_fits()
   offset = @belly() - pivot
   stretch = Vector(steer.sign * 0.4, 1.0).resized(length) - offset
   @launch(@velocity + (stretch * swing_stiffness - @velocity * swing_damping) * tick)
 
   swung = (offset + @velocity * tick).at_most(max(offset.length() - reeling_speed * tick, length))
   @feet = feet_kept_in_room(pivot + swung + Vector(0.0, clean_radius), @radius)
+  if room.landing(@feet.x, from, @feet.y) is some(top) {
+    @feet.y = top
+    @velocity.y = 0.0
+  }
 }

@@ -57,7 +57,10 @@ test "the ceiling stops her, and so does the floor when she swings under a low b
   expect cat.play(20) == floor_y - 48.0
 
   cat = cat_at(200.0, floor_y)
-  for _ in 0..60 { cat.swing_under(Vector(200.0, 600.0), 64.0, :straight) }
+  for _ in 0..60 {
+    cat.swing_under(Vector(200.0, 600.0), 64.0, :straight, sample_room())
+  }
+
   expect cat.feet == Vector(200.0, floor_y)
 }
 

@@ -118,6 +118,9 @@ pub fn Game.step(edit self, controls: Controls) -> List<Event> {
   trade_foam(edit @scene, edit events)
   if is_playing and @scene.is_on_wardrobe() {
     @finish = Finish { ticks: @clock, foam: @scene.foam.worn() }
+
+    // If she was holding a balloon, this is no slip.
+    @hold = :free
     @scene.relax()
     events.push(:arrived)
   }

@@ -87,11 +87,13 @@ fn check_hold(before: Game, after: Game, events: [Event]) {
   expect after.scene.grip() == grip
   expect (after.hold is :free) == (grip < weight_by_hand(after.scene))
 
-  // While she hangs, she never sinks away from the balloon, whose radius is 40.
+  // While she hangs, she never sinks away from the balloon, whose radius is 40. It may sink away
+  // from her, if she's standing on something.
   if before.hold is :hanging(held) and not events.has(:jumped) {
     balloon = after.scene.balloons[held].center
     furthest = max(apart(belly_of(before.scene), balloon), 24.0 + 40.0)
-    expect apart(belly_of(after.scene), balloon) <= furthest + 0.001
+    is_left_behind = is_standing(after.scene) and belly_of(after.scene).y < balloon.y
+    expect is_left_behind or apart(belly_of(after.scene), balloon) <= furthest + 0.001
   }
 }
 

@@ -101,6 +101,8 @@ pub data Room {
 pub fn Room.landing(self, x: F64, from: F64, to: F64) -> F64? {
   claim if result is some(top) { 0.0 <= top <= floor_y } else { not (to >= floor_y) }
   claim if result is some(top) and from <= floor_y { from <= top }
+  claim @wardrobe.is_not_passed(x, from, result else to)
+  claim every piece in @furniture { piece.ledge.is_not_passed(x, from, result else to) }
 
   var highest: F64? = if to >= floor_y { floor_y } else { none }
   if @wardrobe.is_crossed(x, from, to) { highest = @wardrobe.top }
@@ -109,6 +111,10 @@ pub fn Room.landing(self, x: F64, from: F64, to: F64) -> F64? {
   }
 
   highest
+}
+
+spec fn Ledge.is_not_passed(self, x: F64, from: F64, to: F64) -> Bool {
+  not (@left <= x <= @right and from <= @top < to)
 }
 
 fn Ledge.is_crossed(self, x: F64, from: F64, to: F64) -> Bool { @spans(x) and from <= @top <= to }

@@ -168,7 +168,7 @@ fn Scene.pull_of_balloons(self, has_hold: Bool) -> Vector {
 // A tick of hanging from a balloon, which takes up some of whatever speed she loses.
 pub fn Scene.hang(edit self, held: Size, steer: Steer) {
   velocity = @cat.velocity
-  @cat.swing_under(@balloons[held].center, balloon_radius + clean_radius, steer)
+  @cat.swing_under(@balloons[held].center, balloon_radius + clean_radius, steer, @room)
   @balloons[held].velocity += (velocity - @cat.velocity) * 0.2
   @charge = max(@charge - leak_to_balloon, 0)
 }
