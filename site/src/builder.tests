@@ -1,7 +1,7 @@
 // Helpers for the tests of a player's own rooms.
 import json
 import test_tabs { BrowserTab, css, wait }
-import ./player { open_game }
+import ./player { hold_key, open_game }
 import ./rules/game { Finish }
 import ./rules/house { Level }
 import ./rules/layout { Layout }
@@ -63,6 +63,32 @@ pub fn corner(tab: BrowserTab, name: Str) -> (Int, Int) {
 pub fn fill_in(tab: BrowserTab, field: Str, text: Str) {
   tab.type(field, text)
   tab.press("enter")
+}
+
+pub fn add_long_rug(tab: BrowserTab) {
+  tab.click("Add rug")
+  fill_in(tab, "Width", "1280")
+}
+
+// `down` counts presses of Shift and the down arrow.
+pub fn add_balloon(tab: BrowserTab, down: Int = 0) {
+  tab.click("Add balloon")
+  for _ in 0..down { tab.press("shift+down") }
+}
+
+pub fn add_heap(tab: BrowserTab, pieces: Int) {
+  tab.click("Add foam")
+  fill_in(tab, "Pieces", "{pieces}")
+}
+
+// From a new room's editor, she charges up and jumps from the middle of the room.
+pub fn play_and_jump(tab: BrowserTab) {
+  tab.click("Play")
+  start_afresh(tab)
+  hold_key(tab, "right", 2500ms)
+  hold_key(tab, "left", 1200ms)
+  wait(200ms)
+  tab.press("space")
 }
 
 // Puts a finger on the middle of a part, and slides it by this many of the room's units.

@@ -1,5 +1,5 @@
 import test_tabs { BoundingBox, BrowserTab, css, wait }
-import ./builder { fill_in, in_house, open_editor }
+import ./builder { add_heap, add_long_rug, in_house, open_editor }
 import ./phones { is_within, open_phone, screens }
 import ./player {
   color_in, figure, grams_on_bar, grams_shown, hold_key, number, open_game, reach_first_balloon,
@@ -166,16 +166,6 @@ test "on any screen, a long time fits inside its gauge, and keeps off its edges"
     // There's room for another digit too, so "100.0 s" needn't be waited for.
     expect is_within(BoundingBox { ..time, width: time.width * 1.21 }, inside)
   }
-}
-
-fn add_long_rug(tab: BrowserTab) {
-  tab.click("Add rug")
-  fill_in(tab, "Width", "1280")
-}
-
-fn add_heap(tab: BrowserTab, pieces: Int) {
-  tab.click("Add foam")
-  fill_in(tab, "Pieces", "{pieces}")
 }
 
 // From a new room's start she runs right and back, clear of both walls, and is left running.

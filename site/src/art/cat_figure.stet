@@ -14,6 +14,11 @@ const cream = "#fff1dc"
 const pink = "#f0868c"
 const ink = "#35222a"
 
+// A hanging cat's hind paws are drawn up to this far below the place that the rules call her feet.
+// With her body at this angle from the upright, they're level with it.
+const dangle = 36.0
+const trailing_angle = 1.42
+
 type Mood = calm | worried | asleep
 
 // `frizz` is her share of a full charge, and `seconds` drives her tail and her blinking.
@@ -28,9 +33,10 @@ pub fn draw_cat(pen: Pen, game: Game) {
     if look.mood == :asleep { draw_snores(pen, look.seconds) }
     if game.hold is :hanging(held) {
       up = game.scene.balloons[held].center - cat.belly()
-      pen.rotate(up.y.atan2(up.x) + pi / 2.0)
+      tilt = up.x.atan2(-up.y)
+      pen.rotate(tilt)
       pen.scale(cat.facing, 1)
-      draw_hanging(pen, game, look)
+      draw_hanging(pen, game, look, (trailing_angle - tilt * cat.facing) * trailing_share(game))
     } else {
       pen.scale(cat.facing, 1)
       if look.mood == :asleep {
@@ -64,22 +70,18 @@ fn draw_running(pen: Pen, game: Game, look: Look) {
   pen.at(Vector(9.0 + cat.radius * 0.5, -13.0 + stride * 0.12), () => draw_head(pen, look))
 }
 
-fn draw_hanging(pen: Pen, game: Game, look: Look) {
-  radius = game.scene.cat.radius
-  kick = (look.seconds * (if look.mood == :worried { 24.0 } else { 3.0 })).sin() * 4.0
-  pen.at(Vector(0, 18), () => {
-    for side in [-1.0, 1.0] {
-      draw_leg(pen, Vector(side * 8.0, 14), Vector(side * 12.0, radius + 9.0 + side * kick), ginger)
-    }
+// How far she has to trail her hind legs behind her, from 0 to 1, to keep them out of a ledge.
+fn trailing_share(game: Game) -> F64 {
+  feet = game.scene.cat.feet
+  top = game.scene.room.landing(feet.x, feet.y, feet.y + dangle) else return 0.0
+  max(1.0 - (top - feet.y) / dangle, 0.0).sqrt()
+}
 
-    pen.rotate(-pi / 2.0)
-    pen.at(Vector(3.0 - radius, 0), () => {
-      pen.rotate(-0.9)
-      draw_tail(pen, look)
-    })
-
-    draw_body(pen, look)
-    draw_worn_foam(pen, game.scene.foam)
+// `bend` is the angle by which her body is swung back from her forelegs.
+fn draw_hanging(pen: Pen, game: Game, look: Look, bend: F64) {
+  pen.at(Vector {}, () => {
+    pen.rotate(bend)
+    pen.at(Vector(0, 18), () => draw_hindquarters(pen, game, look))
   })
 
   for side in [-1.0, 1.0] {
@@ -87,6 +89,23 @@ fn draw_hanging(pen: Pen, game: Game, look: Look) {
   }
 
   pen.at(Vector(1, -5), () => draw_head(pen, look))
+}
+
+fn draw_hindquarters(pen: Pen, game: Game, look: Look) {
+  radius = game.scene.cat.radius
+  kick = (look.seconds * (if look.mood == :worried { 24.0 } else { 3.0 })).sin() * 4.0
+  for side in [-1.0, 1.0] {
+    draw_leg(pen, Vector(side * 8.0, 14), Vector(side * 12.0, radius + 9.0 + side * kick), ginger)
+  }
+
+  pen.rotate(-pi / 2.0)
+  pen.at(Vector(3.0 - radius, 0), () => {
+    pen.rotate(-0.9)
+    draw_tail(pen, look)
+  })
+
+  draw_body(pen, look)
+  draw_worn_foam(pen, game.scene.foam)
 }
 
 fn draw_curled(pen: Pen, game: Game, look: Look) {

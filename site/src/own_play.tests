@@ -1,0 +1,71 @@
+// What the page shows of play that only a room of a player's own makes possible.
+import test_tabs { BrowserTab, css, wait }
+import ./builder { add_balloon, add_long_rug, fill_in, open_editor, play_and_jump, start_afresh }
+import ./player { color_in, figure, grams_shown, hold_key }
+
+with test_tabs
+
+// Whether any of her fur is drawn at this height, near the middle of the room.
+fn has_fur_at(tab: BrowserTab, y: F64) -> Bool {
+  places = List.filled_by(20, step => 600.0 + 5.0 * F64(step))
+  places.any(x => color_in(tab, "#actors", x, y) is "#f6a44f" | "#d97b2e")
+}
+
+fn is_holding(tab: BrowserTab) -> Bool {
+  is_shown = tab.count(css(".holding")) == 1
+  expect is_shown == (grams_shown(tab, "grip") >= grams_shown(tab, "weight"))
+  is_shown
+}
+
+test "under four balloons, she's on the floor a second after her grip reads below her weight" {
+  set_time_limit(120s)
+  tab = open_editor("New room")
+  add_long_rug(tab)
+  for _ in 0..4 { add_balloon(tab, down: 2) }
+  play_and_jump(tab)
+  wait(8s)
+  expect has_fur_at(tab, 550) and not has_fur_at(tab, 628)
+  while is_holding(tab) { wait(50ms) }
+  expect figure(tab, "time") == "12.3 s"
+  wait(1s)
+  expect color_in(tab, "#actors", 640, 550) != "#f6a44f" and has_fur_at(tab, 628)
+}
+
+test "she's drawn on the shelf that stops her, while she holds a balloon and afterward" {
+  set_time_limit(120s)
+  tab = open_editor("New room")
+  tab.click("Add shelf")
+  fill_in(tab, "Height", "120")
+  add_long_rug(tab)
+  add_balloon(tab, down: 2)
+  play_and_jump(tab)
+  var holds = List<Bool>()
+  for _ in 0..10 {
+    wait(1s)
+    expect has_fur_at(tab, 510) and not has_fur_at(tab, 534) and not has_fur_at(tab, 545)
+    holds.push(is_holding(tab))
+  }
+
+  expect holds == List.filled(8, true) + [false, false]
+}
+
+test "she wins on the wardrobe while she holds a balloon over the cushion" {
+  set_time_limit(120s)
+  tab = open_editor("New room")
+  add_balloon(tab)
+  for key in List.filled(10, "shift+right") + ["down", "down"] { tab.press(key) }
+  tab.click("Add boxes")
+  for _ in 0..7 { tab.press("shift+right") }
+  add_long_rug(tab)
+  tab.type("Selected", "Wardrobe")
+  fill_in(tab, "Height", "200")
+  tab.click("Play")
+  start_afresh(tab)
+  tab.key_down("right")
+  wait(1800ms)
+  hold_key(tab, "space", 1500ms)
+  tab.key_up("right")
+  wait(3s)
+  expect figure(tab, "time") == "3.1 s" and tab.is_visible("Play again")
+  expect color_in(tab, "#actors", 1130, 430) != "clear"
+}
