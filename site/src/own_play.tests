@@ -69,3 +69,34 @@ test "she wins on the wardrobe while she holds a balloon over the cushion" {
   expect figure(tab, "time") == "3.1 s" and tab.is_visible("Play again")
   expect color_in(tab, "#actors", 1130, 430) != "clear"
 }
+
+// Whether a flash or its word is drawn above the radiator, on one side of the room's middle.
+fn has_flash(tab: BrowserTab, side: F64) -> Bool {
+  places = List.filled_by(24, step => 640.0 + side * (50.0 + 2.0 * F64(step)))
+  places.any(x => [510.0, 520.0].any(y => color_in(tab, "#actors", x, y).starts_with("#fff")))
+}
+
+test "a radiator on a rug flashes only where she first touches it, and keeps her charge at 0%" {
+  set_time_limit(120s)
+  tab = open_editor("New room")
+  add_long_rug(tab)
+  tab.click("Add radiator")
+  tab.click("Play")
+  start_afresh(tab)
+  for (key, side, run_up) in [("right", -1.0, 1200ms), ("left", 1.0, 1s)] {
+    tab.key_down(key)
+    wait(run_up)
+    while figure(tab, "charge") != "0%" { wait(50ms) }
+
+    // It takes her 0.39 s to pass.
+    for _ in 0..6 {
+      wait(50ms)
+      expect figure(tab, "charge") == "0%"
+    }
+
+    wait(150ms)
+    expect figure(tab, "charge") != "0%" and has_flash(tab, side) and not has_flash(tab, -side)
+    wait(800ms)
+    tab.key_up(key)
+  }
+}

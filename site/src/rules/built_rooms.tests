@@ -178,3 +178,11 @@ test "a balloon that drifts down through her shelf leaves her on it, once it's t
   game.wait_for(:slipped)
   expect game.scene.could_hold() and game.scene.cat.feet.y == 440.0
 }
+
+test "a radiator on a rug zaps her once as she passes, and once more on the way back" {
+  var game = built([long_rug, :add(:radiator)])
+  for steer in [Steer.right, Steer.left] {
+    expect game.press_for(steer, 300) == [:zapped]
+    expect game.scene.charge > 0
+  }
+}
