@@ -186,3 +186,17 @@ test "a radiator on a rug zaps her once as she passes, and once more on the way 
     expect game.scene.charge > 0
   }
 }
+
+// The foam that a zap drops leaves her smaller, and so for a moment short of the radiator.
+test "one pass of a radiator on a rug is one zap, however round she is" (pieces: u8, place: u8) {
+  set_time_limit(120s)
+  var changes: List<Change> = [long_rug, :add(:radiator), :drag(3, 10 * (Int(place) % 40), 0)]
+  if pieces > 0 {
+    changes.extend([:add(:heap(min(pieces, 200))), :drag(4, -2000, 0), :drag(4, 250, 0)])
+  }
+
+  var game = built(changes)
+  for steer in [Steer.right, Steer.left] {
+    expect game.press_for(steer, 400).count(event => event == :zapped) == 1
+  }
+}

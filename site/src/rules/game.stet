@@ -76,6 +76,10 @@ pub fn Game.step(edit self, controls: Controls) -> List<Event> {
   // Her charge only leaks away, unless she touches a radiator or has just won.
   claim @scene.charge >= before.charge - 8 or is_zapped(before, @scene) or @finish != old @finish
 
+  // A touch that's already under way gives no zap. Every other that takes something from her does.
+  claim if before.meets_radiator(before.foam.worn()) { not result.has(:zapped) }
+  claim result.has(:zapped) or @finish != old @finish or not has_lost_much(before, @scene)
+
   // A slip starts her down. Without a hold, she then never rises until she jumps or bounces.
   claim if result.has(:slipped) { @scene.cat.is_coming_down() }
   claim if old @hold is :free and before.cat.is_coming_down() and not result.has(:jumped) {
@@ -135,6 +139,10 @@ spec fn is_zapped(before: Scene, after: Scene) -> Bool {
   after.charge == 0
     and after.foam.worn() == 0
     and any foam in before.foam.worn()..=before.foam.pieces.size { after.meets_radiator(foam) }
+}
+
+spec fn has_lost_much(before: Scene, after: Scene) -> Bool {
+  after.charge < before.charge - 8 or after.foam.worn() < before.foam.worn()
 }
 
 fn jump(edit scene: Scene, edit hold: Hold, steer: Steer, now: Int) -> Bool {

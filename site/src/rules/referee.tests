@@ -164,6 +164,7 @@ fn check_radiators(before: Scene, after: Scene, is_zapped: Bool) {
 
   if is_zapped {
     expect touches_radiator(after, most_worn(before, after))
+    expect not touches_radiator(before, worn_by_hand(before))
   } else {
     expect worn_by_hand(after) >= worn_by_hand(before)
   }
