@@ -88,6 +88,7 @@ pub spec fn Foam.still_wears(self, before: Foam) -> Bool {
 
 pub fn Foam.step(edit self, fur: Fur, room: Room) {
   claim @still_wears(old self) and @worn() >= old @worn()
+  claim if fur.charge == 0 { @worn() == old @worn() }
 
   var heaps = @heaps(), worn = @worn()
   for i in 0..@pieces.size {

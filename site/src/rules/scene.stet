@@ -30,6 +30,8 @@ pub type Scene {
   pub readonly charge: Charge,
   pub readonly foam: Foam,
   pub readonly balloons: List<Balloon>,
+  // How round she was at a zap, until she has run on into the radiator or out of that reach.
+  zapped_radius: F64? = none,
 }
   // No piece of foam is ever lost or made.
   claim @foam.pieces.size == @room.spills.sum(spill => spill.pieces)
@@ -133,18 +135,35 @@ pub fn Scene.jump(edit self) -> Bool { @cat.jump() }
 pub fn Scene.roam(edit self, steer: Steer, has_hold: Bool) -> Bool {
   claim @charge >= old @charge - leak_to_air
   claim if @charge > old @charge { @stands_on_rug() and @cat.feet.x != old @cat.feet.x }
+  claim if old @meets_radiator(@foam.worn()) { @charge <= old @charge }
+  claim not @cat.has_sunk(old @cat, @room)
   claim if not has_hold and old @cat.is_coming_down() {
     @cat.feet.y >= old @cat.feet.y and (@cat.is_coming_down() or result)
   }
 
+  is_earthed = @follow_touch()
   pull = if @cat.is_on_ground { Vector {} } else { @pull_of_balloons(has_hold) }
   from = @cat.feet.x
   @cat.steer(steer)
   has_bounced = @cat.fall(pull, @foam.worn(), @room)
 
-  rubbed = if @is_on_rug() { (@cat.feet.x - from).abs() * charge_per_step } else { 0.0 }
+  rubbed = if @is_on_rug() and not is_earthed { (@cat.feet.x - from).abs() * charge_per_step } else { 0.0 }
   @charge = (@charge + rubbed.to_int_clamped(0, full_charge) - leak_to_air).clamp(0, full_charge)
   has_bounced
+}
+
+// Returns true while a touch of a radiator lasts, during which no rug can charge her. A zap shrinks
+// her away from it, and that alone doesn't end the touch.
+fn Scene.follow_touch(edit self) -> Bool {
+  if @is_at_radiator() {
+    @zapped_radius = none
+    return true
+  }
+
+  radius = @zapped_radius else return false
+  is_in_reach = @room.has_radiator_at(@cat.feet - Vector(0.0, radius), radius)
+  if not is_in_reach { @zapped_radius = none }
+  is_in_reach
 }
 
 // The balloons' pulls add up. But once she's coming down without a hold, they can't stop her.
@@ -206,6 +225,7 @@ pub fn Scene.discharge(edit self) {
   claim @charge == 0 and @foam.worn() == 0
 
   @charge = 0
+  @zapped_radius = @cat.radius
   @foam.shed(@cat.center())
   @cat.radius = radius_with(0)
 }
