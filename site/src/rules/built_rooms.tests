@@ -3,8 +3,9 @@ import random
 import ./cat { Steer }
 import ./changes { Change }
 import ./game { Controls, Event, Game }
+import ./heaps { cell_middle }
 import ./house { built }
-import ./referee { refereed_step }
+import ./referee { place_of, refereed_step }
 import ./thing { Drift }
 import ./vector { Vector }
 
@@ -199,4 +200,38 @@ test "one pass of a radiator on a rug is one zap, however round she is" (pieces:
   for steer in [Steer.right, Steer.left] {
     expect game.press_for(steer, 400).count(event => event == :zapped) == 1
   }
+}
+
+// Every piece is loose and at rest, in a place of its own, and stays there.
+fn Game.expect_still(edit self, pieces: Int) {
+  foam = copy @scene.foam.pieces
+  expect foam.size == pieces and foam.all(piece => piece is :resting(_))
+  cells = foam.filter_map(place_of).map(cell_middle)
+  expect cells.all(cell => cells.count(other => other == cell) == 1)
+  _ = @press_for(:straight, 60)
+  expect @scene.foam.pieces == foam
+}
+
+test "foam that piles up beside low boxes comes to rest" {
+  set_time_limit(120s)
+  var game = built([
+    long_rug, :add(:furniture(:boxes, 120)), :set_height(3, each(10, 20, 30)),
+    :add(:heap(9)), :reshape(4, :heap(100)), :add(:radiator),
+  ])
+  _ = game.press_for(:right, 4 * 120)
+  _ = game.press_for(:straight, 41 * 120)
+  game.expect_still(100)
+}
+
+test "heaps that are built in one place against the ceiling spread out, and come to rest" {
+  var changes: List<Change> = [:add(:furniture(:shelf, 200)), :set_height(2, 640)]
+  for index in 3..6 {
+    changes.extend([:add(:heap(1)), :drag(index, -2000, 0), :drag(index, 640, -640)])
+  }
+
+  var game = built(changes)
+  expect game.scene.room.spills.all(spill => spill.foot == Vector(640.0, 10.0))
+  _ = game.press_for(:straight, 120)
+  game.expect_still(3)
+  expect game.scene.foam.pieces.all(piece => place_of(piece)?.y == 5.0)
 }
