@@ -1,6 +1,8 @@
+import random
 import ./attraction { full_charge, grams_by_hand }
 import ./cat { radius_with }
-import ./room { floor_y, sample_room, ticks_per_second }
+import ./changes { random_layout }
+import ./room { Furniture, Ledge, floor_y, sample_room, ticks_per_second }
 
 fn heap_at(x: F64, pieces: Size) -> Foam { Foam([Spill { foot: Vector(x, floor_y), pieces }]) }
 
@@ -104,4 +106,50 @@ test "foam that's shed over a shelf stays on it" {
   foam.shed(Vector(900.0, 100.0))
   foam.run(fur_at(300.0, 0), 5)
   expect foam.resting_places().count(place => 360.0 < place.y < 400.0) == 9
+}
+
+// Ledges near the floor and the ceiling, with up to 12 heaps in one place on one of them.
+fn cramped_room(edit rng: random.Rng) -> Room {
+  var room = sample_room()
+  room.furniture = List.filled_by(1 + rng.below(12), _ => {
+    (left, right) = (10 * rng.below(64), 10 * (65 + rng.below(64)))
+    top = 10 * if rng.below(2) == 0 { 1 + rng.below(12) } else { 64 - rng.below(12) }
+    (from, to) = [(0, 1280), (left, right), (left, left + 30), (right - 120, right)][rng.below(4)]
+    Furniture { kind: :shelf, ledge: Ledge { left: F64(from), right: F64(to), top: F64(top) } }
+  })
+
+  ledge = copy room.furniture[0].ledge
+  foot = Vector([ledge.left + 10.0, ledge.middle()][rng.below(2)], ledge.top)
+  heaps = 1 + rng.below(12)
+  pieces = min(200 / heaps, (ledge.top / 10.0).to_int_clamped().pow(2))
+  room.spills = List.filled(heaps, Spill { foot, pieces })
+  room
+}
+
+// A charged cat stirs the foam, or else a radiator drops 200 pieces from her.
+fn disturbed(room: Room, edit rng: random.Rng) -> Foam {
+  x = [75, 1205, 75 + rng.below(1130)][rng.below(3)]
+  y = [75, 575, 75 + rng.below(500)][rng.below(3)]
+  if rng.below(2) == 0 {
+    var foam = coat_of(200)
+    foam.shed(Vector(F64(x), F64(y)))
+    return foam
+  }
+
+  var foam = Foam(room.spills)
+  for _ in 0..rng.below(120) { foam.step(fur_at(F64(x), full_charge, y: F64(y)), room) }
+  foam
+}
+
+fn Foam.is_still(self) -> Bool { not @pieces.any(piece => piece is :flying(_, _)) }
+
+test "in any room, every loose piece is still after 15 seconds without charge" (seed: u32) {
+  set_time_limit(120s)
+  var rng = random.new(seed)
+  room = if rng.below(3) == 0 { random_layout(edit rng).room() } else { cramped_room(edit rng) }
+  var foam = disturbed(room, edit rng)
+  for _ in 0..15 * ticks_per_second { foam.step(fur_at(30.0, 0), room) }
+  settled = copy foam.pieces
+  foam.step(fur_at(30.0, 0), room)
+  expect foam.is_still() and foam.pieces == settled
 }
