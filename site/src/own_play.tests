@@ -1,6 +1,8 @@
 // What the page shows of play that only a room of a player's own makes possible.
 import test_tabs { BrowserTab, css, wait }
-import ./builder { add_balloon, add_long_rug, fill_in, open_editor, play_and_jump, start_afresh }
+import ./builder {
+  add_balloon, add_heap, add_long_rug, fill_in, open_editor, play_and_jump, start_afresh,
+}
 import ./player { color_in, figure, grams_shown, hold_key }
 
 with test_tabs
@@ -99,4 +101,27 @@ test "a radiator on a rug flashes only where she first touches it, and keeps her
     wait(800ms)
     tab.key_up(key)
   }
+}
+
+test "foam that a radiator drops beside low boxes is all loose, and lies still" {
+  set_time_limit(120s)
+  tab = open_editor("New room")
+  add_long_rug(tab)
+  tab.click("Add boxes")
+  fill_in(tab, "Height", "10")
+  add_heap(tab, 100)
+  tab.click("Add radiator")
+  tab.click("Play")
+  tab.set_frame_rate(10)
+  start_afresh(tab)
+  hold_key(tab, "right", 4s)
+  wait(41s)
+  expect (figure(tab, "worn"), figure(tab, "loose")) == ("0 on her", "100 loose")
+
+  // These run across both ends of the boxes.
+  places = List.filled_by(40, step => 520.0 + 6.0 * F64(step))
+  colors = places.map(x => color_in(tab, "#actors", x, 628))
+  wait(100ms)
+  expect colors.any(color => color != "clear")
+  expect places.map(x => color_in(tab, "#actors", x, 628)) == colors
 }

@@ -219,7 +219,11 @@ test "foam that piles up beside low boxes comes to rest" {
     :add(:heap(9)), :reshape(4, :heap(100)), :add(:radiator),
   ])
   _ = game.press_for(:right, 4 * 120)
-  _ = game.press_for(:straight, 41 * 120)
+
+  // It settles by itself, before it would be made to stop rolling.
+  _ = game.press_for(:straight, 8 * 120)
+  game.expect_still(100)
+  _ = game.press_for(:straight, 33 * 120)
   game.expect_still(100)
 }
 

@@ -3,7 +3,7 @@ import math { pi }
 import ./attraction { Attraction, Charge, Pieces, gap_between, most_pieces }
 import ./cat { clean_radius }
 import ./heaps { Heaps, cell_middle, cell_size, place_in_heap }
-import ./room { Room, Spill, is_in_room, kept_in_room, tick }
+import ./room { Room, Spill, is_in_room, kept_in_room, tick, ticks_per_second }
 import ./vector { Vector }
 
 const piece_radius = cell_size / 2.0
@@ -15,6 +15,11 @@ const top_speed = 560.0
 
 // A piece that rolled faster would skip the next column, and heaps would spread out flat.
 const rolling_speed = 55.0
+const squeezed_speed = 300.0
+
+// A crowd of pieces in a tight place can jostle for most of a minute. So after this long with no
+// charge about, they stop rolling and stack up where they fall. That takes up to 3 seconds more.
+const jostling_ticks = 11 * ticks_per_second
 
 // The attraction, in grams, that just balances gravity for a piece.
 const lifting_grams = 900.0
@@ -37,7 +42,8 @@ spec fn is_accounted_for(piece: Piece) -> Bool {
 // The cat, as the foam feels her. It's drawn to her belly, and sticks to the outside of her ball.
 pub data Fur { belly: Vector, center: Vector, radius: F64, charge: Charge }
 
-pub type Foam { pub readonly pieces: List<Piece> }
+// `restless_ticks` is how long some of it has been moving, with no charge to move it.
+pub type Foam { pub readonly pieces: List<Piece>, restless_ticks: Size = 0 }
   // Every piece is somewhere in the room, either loose or on the cat.
   claim every piece in @pieces { is_accounted_for(piece) }
   claim @pieces.size <= most_pieces
@@ -90,6 +96,10 @@ pub fn Foam.step(edit self, fur: Fur, room: Room) {
   claim @still_wears(old self) and @worn() >= old @worn()
   claim if fur.charge == 0 { @worn() == old @worn() }
 
+  is_restless = fur.charge == 0 and @pieces.any(piece => piece is :flying(_, _))
+  @restless_ticks = if is_restless { @restless_ticks + 1 } else { 0 }
+  is_late = @restless_ticks > jostling_ticks
+
   var heaps = @heaps(), worn = @worn()
   for i in 0..@pieces.size {
     invariant worn == @pieces.count(piece => piece.is_worn())
@@ -103,6 +113,7 @@ pub fn Foam.step(edit self, fur: Fur, room: Room) {
 
     gap = gap_between(fur.belly, position, clean_radius + piece_radius)
     lift = Attraction(fur.charge, gap, worn).grams() / lifting_grams
+    prove if fur.charge == 0 { lift == 0.0 }
     pull = (fur.belly - position).resized(lift * piece_gravity)
     if lift > 1.0 and gap_between(fur.center, position, fur.radius + piece_radius) == 0 {
       @pieces[i] = :worn(worn)
@@ -110,7 +121,7 @@ pub fn Foam.step(edit self, fur: Fur, room: Room) {
     } else if lift > 1.0 or velocity.y < 0.0 {
       @pieces[i] = flown(position, velocity, pull)
     } else if @pieces[i] is not :resting(_) or not heaps.supports(position, room) {
-      @pieces[i] = fallen(position, velocity, pull, edit heaps, room)
+      @pieces[i] = fallen(position, velocity, pull, edit heaps, room, is_late)
     }
   }
 }
@@ -119,6 +130,7 @@ pub fn Foam.step(edit self, fur: Fur, room: Room) {
 pub fn Foam.shed(edit self, center: Vector) {
   claim @pieces.size == old @pieces.size and @worn() == 0
 
+  @restless_ticks = 0
   for i in 0..@pieces.size {
     if @pieces[i] is :worn(order) {
       offset = place_on_fur(order)
@@ -156,19 +168,25 @@ fn fallen(
   pull: Vector,
   edit heaps: Heaps,
   room: Room,
+  is_late: Bool,
 ) -> Piece {
   claim is_accounted_for(result)
 
   match heaps.footing(position, room) {
     :air => flown(position, velocity, pull)
+    :buried if is_late =>
+      flown(Vector(position.x, cell_middle(position).y - cell_size), Vector {}, Vector {})
     :buried => {
       // Another piece got here first, so this one backs up the way that it came. If it went
       // straight up, pieces that roll together would leapfrog each other across the floor.
       back = Vector(velocity.x.sign(), 1.0) * cell_size
       flown(position - back, Vector(velocity.x, 0.0), Vector {})
     }
-    :slope(direction) => flown(position, Vector(direction * rolling_speed, 0.0), Vector {})
-    :firm => {
+    :slope(direction) if not is_late =>
+      flown(position, Vector(direction * rolling_speed, 0.0), Vector {})
+    :squeezed(direction) if not is_late =>
+      flown(Vector(position.x, piece_radius), Vector(direction * squeezed_speed, 0.0), Vector {})
+    :firm | :slope(_) | :squeezed(_) => {
       heaps.fill(position)
       :resting(kept_in_room(Vector(position.x, cell_middle(position).y), piece_radius))
     }

@@ -152,4 +152,17 @@ test "in any room, every loose piece is still after 15 seconds without charge" (
   settled = copy foam.pieces
   foam.step(fur_at(30.0, 0), room)
   expect foam.is_still() and foam.pieces == settled
+
+  // Only a pile that has reached the ceiling may have two pieces in one place.
+  cells = foam.resting_places().map(cell_middle)
+  expect cells.all(cell => cell.y == 5.0 or cells.count(other => other == cell) == 1)
+}
+
+test "more pieces than fit between a shelf and the ceiling still come to rest there" {
+  shelf = Furniture { kind: :shelf, ledge: Ledge { left: 0.0, right: 1280.0, top: 10.0 } }
+  room = Room { ..sample_room(), furniture: [shelf] }
+  var foam = Foam(List.filled(200, Spill { foot: Vector(640.0, 10.0), pieces: 1 }))
+  for _ in 0..15 * ticks_per_second { foam.step(fur_at(30.0, 0), room) }
+  places = foam.resting_places()
+  expect places.size == 200 and places.all(place => place.y == 5.0)
 }

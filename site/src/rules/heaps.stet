@@ -3,9 +3,11 @@ import ./room { Room, room_width }
 import ./vector { Vector }
 
 pub const cell_size = 10.0
+const columns = (room_width / cell_size).to_int_clamped()
 
-// What a falling piece finds beneath it. A slope's direction is -1 for left and 1 for right.
-pub type Footing = air | firm | slope(direction: F64) | buried
+// What a falling piece finds beneath it. A direction is -1 for left and 1 for right. A piece
+// that's squeezed is buried, with the ceiling just above it.
+pub type Footing = air | firm | slope(direction: F64) | buried | squeezed(direction: F64)
 
 pub type Heaps { filled: Set<Int> = Set() }
 
@@ -14,14 +16,33 @@ pub fn Heaps.new() -> Heaps { Heaps {} }
 pub fn Heaps.fill(edit self, point: Vector) { @filled.add(cell_number(point)) }
 
 pub fn Heaps.footing(self, point: Vector, room: Room) -> Footing {
-  if @is_filled(point) { return :buried }
+  if @is_filled(point) {
+    return if point.y < cell_size { @along_ceiling(point) } else { :buried }
+  }
+
   if point.y < cell_middle(point).y or not @supports(point, room) { return :air }
   if is_on_ledge(point, room) { return :firm }
 
   // It rolls off the nearer side first, so that heaps grow evenly.
   nearer = if point.x < cell_middle(point).x { -1.0 } else { 1.0 }
   for direction in [nearer, -nearer] {
-    if not @is_filled(point + Vector(direction, 1.0) * cell_size) { return :slope(direction) }
+    // A piece on the end of a ledge has nothing below it, but is still in the way.
+    is_blocked = @is_filled(point + Vector(direction, 0.0) * cell_size)
+    if not is_blocked and not @is_filled(point + Vector(direction, 1.0) * cell_size) {
+      return :slope(direction)
+    }
+  }
+
+  :firm
+}
+
+// The way to the nearest gap. If there's none from wall to wall, it has to share its cell.
+fn Heaps.along_ceiling(self, point: Vector) -> Footing {
+  for cells in 1..columns {
+    for direction in [-1.0, 1.0] {
+      across = direction * F64(cells) * cell_size
+      if not @is_filled(point + Vector(across, 0.0)) { return :squeezed(direction) }
+    }
   }
 
   :firm

@@ -147,7 +147,12 @@ pub fn Scene.roam(edit self, steer: Steer, has_hold: Bool) -> Bool {
   @cat.steer(steer)
   has_bounced = @cat.fall(pull, @foam.worn(), @room)
 
-  rubbed = if @is_on_rug() and not is_earthed { (@cat.feet.x - from).abs() * charge_per_step } else { 0.0 }
+  rubbed = if @is_on_rug() and not is_earthed {
+    (@cat.feet.x - from).abs() * charge_per_step
+  } else {
+    0.0
+  }
+
   @charge = (@charge + rubbed.to_int_clamped(0, full_charge) - leak_to_air).clamp(0, full_charge)
   has_bounced
 }
