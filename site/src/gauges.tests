@@ -1,5 +1,5 @@
 import test_tabs { BoundingBox, BrowserTab, css, wait }
-import ./builder { add_heap, add_long_rug, in_house, open_editor }
+import ./builder { add_balloon, add_heap, add_long_rug, in_house, open_editor, play_and_jump }
 import ./phones { is_within, open_phone, screens }
 import ./player {
   color_in, figure, grams_on_bar, grams_shown, hold_key, number, open_game, reach_first_balloon,
@@ -209,6 +209,38 @@ test "she weighs 5.0 kg with 200 pieces on, until she touches a radiator" {
   expect readings(tab) == ["0.0 kg", "5.0 kg", "1.1 kg on a balloon"]
   wait(2s)
   expect readings(tab) == ["0.0 kg", "4.0 kg", "0.0 kg on a balloon"]
+}
+
+// While she hangs, the grip that she'd have on a balloon is the one that she has.
+fn reads_as_she_holds(tab: BrowserTab) -> Bool {
+  is_holding = tab.count(css(".holding")) == 1
+  weight = grams_shown(tab, "weight")
+  ["grip", "on-touch"].all(id => is_holding == (grams_shown(tab, id) >= weight))
+}
+
+// The nearest tenth is on the wrong side of her weight for just a few ticks, so this has a frame
+// for each.
+test "in every frame of a slip, she holds on just when the printed grip bears the printed weight" {
+  set_time_limit(180s)
+  (pieces, first_fall) = each((0, (3900, 4000)), (1, (4000, 4100)), (21, (4100, 4200)))
+  tab = open_editor("New room")
+  add_long_rug(tab)
+  add_balloon(tab, down: 1)
+  if pieces > 0 { add_heap(tab, pieces) }
+  play_and_jump(tab)
+  wait(1s)
+  expect tab.count(css(".holding")) == 1 and number(tab, "worn") == pieces
+  while grams_on_bar(tab, "now") > 4400 { wait(100ms) }
+
+  tab.set_frame_rate(120)
+  always(
+    () => reads_as_she_holds(tab),
+    () => {
+      while tab.count(css(".holding")) == 1 { wait(8ms) }
+      expect (grams_shown(tab, "grip"), grams_shown(tab, "weight")) == first_fall
+      wait(200ms)
+    },
+  )
 }
 
 test "on any screen, each figure that's shown fits inside its gauge, clear of the others" {
