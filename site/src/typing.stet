@@ -24,7 +24,7 @@ pub fn take_back() {
   field.value = field.get_attribute("data-entered") else panic("each field has what was entered")
 }
 
-// It can also be asked for by a menu, or on a keyboard where the shortcut is another letter.
+// That can also be asked for from the browser's menus, which no key handler hears.
 pub fn replace_browser_undo(handle: EventHandle) {
   input = browser.event_of(handle)?.as<InputEvent>() else return
   if input.input_type is "historyUndo" | "historyRedo" { input.prevent_default() }
