@@ -1,4 +1,5 @@
 import test_tabs { becomes_true, css, wait }
+import ./builder { add_balloon, add_heap, add_long_rug, open_editor }
 import ./player {
   choose_room, figure, grams_on_bar, hold_key, number, open_game, reach_first_balloon,
 }
@@ -28,6 +29,28 @@ test "a smothered cat is sent to the radiator, except when she needs the bounce"
   hold_key(tab, "right", 600ms)
   hold_key(tab, "left", 2200ms)
   expect number(tab, "worn") > 38 and figure(tab, "advice").ends_with("bounce up to the loft.")
+}
+
+test "in a player's room, the advice goes from the rug to the balloon, or finds no radiator" {
+  set_time_limit(120s)
+  tab = open_editor("New room")
+  add_long_rug(tab)
+  add_balloon(tab)
+  tab.click("Play")
+  expect figure(tab, "advice") == "Find a way up the wardrobe."
+  tab.key_down("right")
+  wait(500ms)
+  expect figure(tab, "advice") == "Run back and forth on a rug until the balloons glow."
+  wait(1500ms)
+  expect figure(tab, "advice") == "She can hold a glowing balloon. More charge will hold longer."
+  tab.key_up("right")
+
+  tab.click("Edit")
+  add_heap(tab, 40)
+  tab.click("Play")
+  hold_key(tab, "right", 3s)
+  expect figure(tab, "worn") == "40 on her"
+  expect figure(tab, "advice") == "The foam is smothering her grip, and there's no radiator."
 }
 
 test "the help lists the shortcuts, and its keys don't move her" {

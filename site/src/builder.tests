@@ -91,6 +91,24 @@ pub fn play_and_jump(tab: BrowserTab) {
   tab.press("space")
 }
 
+// In a new room's editor, lowers the wardrobe and puts boxes beside it.
+pub fn build_easy_climb(tab: BrowserTab) {
+  tab.click("Wardrobe")
+  fill_in(tab, "Height", "200")
+  tab.click("Add boxes")
+  for _ in 0..7 { tab.press("shift+right") }
+}
+
+// From that room's editor, she runs to the boxes and jumps from them to the wardrobe.
+pub fn play_easy_climb(tab: BrowserTab) {
+  tab.click("Play")
+  start_afresh(tab)
+  tab.key_down("right")
+  wait(1800ms)
+  hold_key(tab, "space", 1500ms)
+  tab.key_up("right")
+}
+
 // Puts a finger on the middle of a part, and slides it by this many of the room's units.
 pub fn slide(tab: BrowserTab, name: Str, across: F64, down: F64, finger: Int = 1) {
   (board, part) = (tab.bounding_box(css(".board")), tab.bounding_box(name))

@@ -1,4 +1,5 @@
 import test_tabs { BoundingBox, BrowserTab, css, open_tab, wait }
+import ./builder { add_heap, add_long_rug, build_easy_climb, open_editor, play_easy_climb }
 import ./phones { is_within, open_phone, screens }
 import ./player { figure, hold_key, number, open_game, win_bedroom }
 import ./twin { Twin }
@@ -97,6 +98,47 @@ test "the finish card says which records are new" {
   win_bedroom(tab)
   expect figure(tab, "result") == "On the wardrobe in 5.8 s, wearing 9 pieces of foam."
   expect figure(tab, "news") == news
+}
+
+test "a win with no foam on has its own heading, and the advice says that she's staying" {
+  set_time_limit(120s)
+  tab = open_editor("New room")
+  build_easy_climb(tab)
+  play_easy_climb(tab)
+  expect figure(tab, "result") == "On the wardrobe in 3.0 s, wearing 0 pieces of foam."
+  expect tab.texts(css(".finish h2")) == ["Not a hair out of place"]
+  expect figure(tab, "advice") == "She isn't coming down."
+}
+
+test "the finish card's heading goes by the foam that she wears" {
+  set_time_limit(240s)
+  (pieces, amount, heading) = each(
+    (1, "1 piece", "She meant to do that"),
+    (9, "9 pieces", "She meant to do that"),
+    (10, "10 pieces", "Lightly packed"),
+    (19, "19 pieces", "Lightly packed"),
+    (20, "20 pieces", "Ready for shipping"),
+  )
+  tab = open_editor("New room")
+  build_easy_climb(tab)
+  add_long_rug(tab)
+  add_heap(tab, pieces)
+  play_easy_climb(tab)
+  expect tab.texts(css(".finish h2")) == [heading]
+  expect figure(tab, "result").ends_with("wearing {amount} of foam.")
+  expect figure(tab, "best").ends_with("Roundest {amount}")
+}
+
+test "the attic's card says that it's the last, and Enter opens the house" {
+  set_time_limit(120s)
+  var twin = Twin(:attic)
+  win(edit twin, :attic)
+  tab = twin.tab
+  expect tab.is_visible("That was the last wardrobe. The van can wait.")
+  expect tab.texts(css(".finish button")) == ["Play again", "See the house"]
+  tab.press("enter")
+  expect tab.texts(css(".picker h2")) == ["The house", "Your rooms"]
+  expect tab.is_visible("You have none yet. Start a new one, or copy a room and make it your own.")
 }
 
 // A carpeted shelf with 200 pieces on it leads straight to a wardrobe that's 50 from its wall.

@@ -1,7 +1,8 @@
 // What the page shows of play that only a room of a player's own makes possible.
 import test_tabs { BrowserTab, css, wait }
 import ./builder {
-  add_balloon, add_heap, add_long_rug, fill_in, open_editor, play_and_jump, start_afresh,
+  add_balloon, add_heap, add_long_rug, build_easy_climb, fill_in, open_editor, play_and_jump,
+  play_easy_climb, start_afresh,
 }
 import ./player { color_in, figure, grams_shown, hold_key }
 
@@ -54,19 +55,11 @@ test "she's drawn on the shelf that stops her, while she holds a balloon and aft
 test "she wins on the wardrobe while she holds a balloon over the cushion" {
   set_time_limit(120s)
   tab = open_editor("New room")
+  build_easy_climb(tab)
+  add_long_rug(tab)
   add_balloon(tab)
   for key in List.filled(10, "shift+right") + ["down", "down"] { tab.press(key) }
-  tab.click("Add boxes")
-  for _ in 0..7 { tab.press("shift+right") }
-  add_long_rug(tab)
-  tab.type("Selected", "Wardrobe")
-  fill_in(tab, "Height", "200")
-  tab.click("Play")
-  start_afresh(tab)
-  tab.key_down("right")
-  wait(1800ms)
-  hold_key(tab, "space", 1500ms)
-  tab.key_up("right")
+  play_easy_climb(tab)
   wait(3s)
   expect figure(tab, "time") == "3.1 s" and tab.is_visible("Play again")
   expect color_in(tab, "#actors", 1130, 430) != "clear"

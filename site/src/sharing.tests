@@ -1,6 +1,8 @@
 import test_tabs { BrowserTab, css, open_tab, wait }
 import ./builder { in_house, open_editor, own_rooms_shown, save_room, start_afresh, won_copy }
-import ./player { choose_room, figure, open_game, reach_first_balloon, records_shown, win_bedroom }
+import ./player {
+  choose_room, figure, hold_key, open_game, reach_first_balloon, records_shown, win_bedroom,
+}
 import ./rules/layout { Layout }
 import ./rules/link { forged }
 import ./rules/thing { Thing }
@@ -159,4 +161,26 @@ test "an old link still opens, and the same keys win it in the same time" {
   start_afresh(tab)
   win_bedroom(tab)
   expect figure(tab, "result") == "On the wardrobe in 5.8 s, wearing 9 pieces of foam."
+}
+
+// The room that `build_easy_climb` makes, with a time of 3.0 s.
+const easy_link =
+  "/#room=-vnnZYPfMNt9PrZHTXkgcm9vbRloAYKVhk7RwHMQowTlROROi634ssBzWuAYyBmKAsHbdRjc4BkGBBnCAcI13sC"
+    + "-yRh44BmiAxkmAg"
+
+test "a climb goes on when its room is kept, and its win is that room's record" {
+  set_time_limit(120s)
+  tab = open_as_friend(easy_link)
+  tab.key_down("right")
+  wait(1s)
+  tab.click("Keep")
+  expect tab.has_text(css(".toast"), "It's now in Your rooms.")
+  expect tab.texts(css(".room-buttons button")) == ["Edit", "Share"]
+  expect figure(tab, "time") == "1.0 s"
+
+  wait(800ms)
+  hold_key(tab, "space", 1500ms)
+  tab.key_up("right")
+  expect figure(tab, "challenge") == "The time of 3.0 s wasn't beaten."
+  expect own_rooms_shown(tab) == ["My room Fastest 3.0 s · Roundest 0 pieces"]
 }

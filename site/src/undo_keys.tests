@@ -1,8 +1,8 @@
 // The keys for Undo and Redo, while the cursor is in one of the editor's fields.
 import random
 import test_tabs { BrowserTab, css, wait }
-import ./builder { corner, fill_in, in_house, open_editor, start_afresh }
-import ./player { figure, hold_key }
+import ./builder { build_easy_climb, corner, fill_in, in_house, open_editor, play_easy_climb }
+import ./player { figure }
 
 with test_tabs
 
@@ -11,16 +11,8 @@ const record = "Fastest 3.0 s · Roundest 0 pieces"
 // A room that's won by a jump from its boxes, which are left selected.
 fn open_won_room() -> BrowserTab {
   tab = open_editor("New room")
-  tab.click("Wardrobe")
-  fill_in(tab, "Height", "200")
-  tab.click("Add boxes")
-  for _ in 0..7 { tab.press("shift+right") }
-  tab.click("Play")
-  start_afresh(tab)
-  tab.key_down("right")
-  wait(1800ms)
-  hold_key(tab, "space", 1500ms)
-  tab.key_up("right")
+  build_easy_climb(tab)
+  play_easy_climb(tab)
   wait(1s)
   tab.click(css(".finish button", text: "Edit"))
   expect figure(tab, "best") == record
