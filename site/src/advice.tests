@@ -62,3 +62,15 @@ test "the help lists the shortcuts, and its keys don't move her" {
   wait(200ms)
   expect not tab.is_visible("Close") and figure(tab, "time") == "0.0 s"
 }
+
+test "H lists the keys that work in the editor, or else those that work in play" {
+  set_time_limit(120s)
+  tab = open_editor("New room")
+  tab.press("h")
+  expect tab.texts(css(".shortcuts dt")) == ["Choose a room", "Mute", "Help", "Undo", "Redo"]
+  tab.click("Close")
+  tab.click("Play")
+  tab.press("h")
+  expect tab.texts(css(".shortcuts dt"))
+    == ["Restart the room", "Pause", "Choose a room", "Mute", "Help"]
+}

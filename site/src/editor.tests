@@ -1,6 +1,7 @@
 import test_tabs { BoundingBox, BrowserTab, css, wait }
 import ./builder {
-  corner, fill_in, in_house, open_editor, own_rooms_shown, save_room, start_afresh, won_copy,
+  add_heap, corner, fill_in, in_house, open_editor, own_rooms_shown, save_room, start_afresh,
+  won_copy,
 }
 import ./phones { is_within, open_phone, screens }
 import ./player { color_in, figure, hold_key, number, open_game, pixel_in, win_bedroom }
@@ -53,6 +54,47 @@ test "a 13th balloon and a 201st piece are refused, and a heap stops at the wall
   expect figure(tab, "hint") == "Everything has to stay wholly inside the room."
   tab.click("Play")
   expect figure(tab, "loose") == "200 loose"
+}
+
+test "a new heap gets the foam that's left, and can't be emptied or raised onto nothing" {
+  set_time_limit(120s)
+  tab = open_editor("New room")
+  add_heap(tab, 195)
+  tab.click("Add foam")
+  expect (tab.value("Pieces"), figure(tab, "foam")) == ("5", "Foam 200 of 200")
+  fill_in(tab, "Pieces", "0")
+  expect (figure(tab, "hint"), tab.value("Pieces")) == ("A heap has at least one piece.", "5")
+  tab.press_in("Foam 2", "up")
+  expect figure(tab, "hint") == "There's no furniture above that can hold all of it."
+}
+
+test "a size that's refused says why and stays as it was, and Backspace removes a thing" {
+  set_time_limit(120s)
+  tab = open_editor("New room")
+  tab.click("Wardrobe")
+  fill_in(tab, "Height", "490")
+  expect (figure(tab, "hint"), tab.value("Height")) == ("The wardrobe is 200 to 480 high.", "300")
+
+  tab.click("Add dresser")
+  expect (tab.value("Width"), tab.value("Height")) == ("160", "100")
+  fill_in(tab, "Width", "4")
+  expect (figure(tab, "hint"), tab.value("Width")) == ("Nothing can be smaller than 10.", "160")
+  tab.press_in("Dresser 1", "backspace")
+  expect tab.count(css(".handle")) == 2
+}
+
+test "a new drift goes 200 toward the middle of the room in 6 seconds, and can't take 21" {
+  set_time_limit(120s)
+  (presses, across) = each((0, 200), (1, -200))
+  tab = open_editor("New room")
+  tab.click("Add balloon")
+  for _ in 0..presses { tab.press("right") }
+  tab.click("Drifts")
+  (left, top) = corner(tab, "Balloon 1")
+  expect corner(tab, "Balloon 1's second place") == (left + across, top)
+  expect tab.value("Seconds") == "6"
+  fill_in(tab, "Seconds", "21")
+  expect (figure(tab, "hint"), tab.value("Seconds")) == ("A drift takes 2 to 20 seconds.", "6")
 }
 
 test "sizes snap, what's drawn follows them, and each change is there after a reload" {
@@ -183,6 +225,20 @@ test "the attic's shelf takes its rug and radiator up, and one Undo puts all thr
   expect ["Shelf 1", "Rug 2", "Radiator 1"].map(name => corner(tab, name)) == raised
   tab.click("Play")
   expect figure(tab, "loose") == "63 loose"
+}
+
+test "the Undo button takes a new rug away, and Redo brings it back with nothing selected" {
+  set_time_limit(120s)
+  tab = open_editor("New room")
+  tab.click("Add rug")
+  tab.click("Undo")
+  expect tab.count(css(".handle")) == 2
+  expect figure(tab, "hint") == "Add something, or pick up anything in the room."
+  expect tab.attribute("Redo", "aria-disabled") == "false"
+
+  tab.click("Redo")
+  expect tab.is_visible("Rug 1") and tab.count(css(".handle[aria-pressed=true]")) == 0
+  expect tab.attribute("Redo", "aria-disabled") == "true"
 }
 
 test "each room has its own Undo, which another tab ends only by changing that room" {
