@@ -1,6 +1,6 @@
 import test_tabs { css, wait }
 import ./player {
-  color_in, figure, grams_on_bar, hold_key, number, open_game, reach_first_balloon,
+  color_in, figure, grams_on_bar, hold_key, is_holding, number, open_game, reach_first_balloon,
   run_under_first_balloon, win_bedroom,
 }
 
@@ -50,7 +50,7 @@ test "a jump key that's still down doesn't end a pause, or throw her off her bal
   tab.click("Resume")
   tab.key_repeat("space")
   wait(500ms)
-  expect tab.count(css(".holding")) == 1
+  expect is_holding(tab)
 }
 
 test "only a fresh press does anything: no key's repeat ends a pause, however it began" {

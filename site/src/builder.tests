@@ -1,7 +1,7 @@
 // Helpers for the tests of a player's own rooms.
 import json
-import test_tabs { BrowserTab, css, wait }
-import ./player { hold_key, open_game }
+import test_tabs { BoundingBox, BrowserTab, css, wait }
+import ./player { hold_key, open_game, start_afresh }
 import ./rules/game { Finish }
 import ./rules/house { Level }
 import ./rules/layout { Layout }
@@ -37,12 +37,6 @@ pub fn in_house(tab: BrowserTab, button: Str) {
   tab.click(button)
 }
 
-// The page's first frames are uneven, so a climb that has to be exact starts after those.
-pub fn start_afresh(tab: BrowserTab) {
-  wait(100ms)
-  tab.press("r")
-}
-
 // `button` is "New room", or one that copies a room.
 pub fn open_editor(button: Str) -> BrowserTab {
   tab = open_game()
@@ -50,14 +44,42 @@ pub fn open_editor(button: Str) -> BrowserTab {
   tab
 }
 
-// The left and the top of a part in the editor, in the room's units.
+// How many pixels of the editor's board make one of the room's units.
+fn board_scale(tab: BrowserTab) -> F64 { tab.bounding_box(css(".board")).width / 1280.0 }
+
+// Where a part is on the board, in the room's units.
+fn outline(tab: BrowserTab, name: Str) -> BoundingBox {
+  (board, part, scale) = (tab.bounding_box(css(".board")), tab.bounding_box(name), board_scale(tab))
+  BoundingBox {
+    x: (part.x - board.x) / scale,
+    y: (part.y - board.y) / scale,
+    width: part.width / scale,
+    height: part.height / scale,
+  }
+}
+
+fn whole(units: F64) -> Int { units.round().to_int_clamped() }
+
+// The left and the top of a part.
 pub fn corner(tab: BrowserTab, name: Str) -> (Int, Int) {
-  (board, part) = (tab.bounding_box(css(".board")), tab.bounding_box(name))
-  scale = 1280.0 / board.width
-  (
-    ((part.x - board.x) * scale).round().to_int_clamped(),
-    ((part.y - board.y) * scale).round().to_int_clamped(),
-  )
+  part = outline(tab, name)
+  (whole(part.x), whole(part.y))
+}
+
+pub fn width_drawn(tab: BrowserTab, name: Str) -> Int { whole(outline(tab, name).width) }
+
+// Takes the mouse to a place in the room.
+pub fn point(tab: BrowserTab, x: F64, y: F64) {
+  scale = board_scale(tab)
+  tab.point_at(css(".board"), x * scale, y * scale)
+}
+
+// Puts a finger on the middle of a part, and slides it by this many of the room's units.
+pub fn slide(tab: BrowserTab, name: Str, across: F64, down: F64, finger: Int = 1) {
+  (part, scale) = (outline(tab, name), board_scale(tab))
+  (x, y) = (part.x + part.width / 2.0, part.y + part.height / 2.0)
+  tab.finger_down(css(".board"), x * scale, y * scale, finger: finger)
+  tab.finger_move(css(".board"), (x + across) * scale, (y + down) * scale, finger: finger)
 }
 
 pub fn fill_in(tab: BrowserTab, field: Str, text: Str) {
@@ -107,13 +129,4 @@ pub fn play_easy_climb(tab: BrowserTab) {
   wait(1800ms)
   hold_key(tab, "space", 1500ms)
   tab.key_up("right")
-}
-
-// Puts a finger on the middle of a part, and slides it by this many of the room's units.
-pub fn slide(tab: BrowserTab, name: Str, across: F64, down: F64, finger: Int = 1) {
-  (board, part) = (tab.bounding_box(css(".board")), tab.bounding_box(name))
-  scale = board.width / 1280.0
-  (x, y) = (part.x + part.width / 2.0 - board.x, part.y + part.height / 2.0 - board.y)
-  tab.finger_down(css(".board"), x, y, finger: finger)
-  tab.finger_move(css(".board"), x + across * scale, y + down * scale, finger: finger)
 }

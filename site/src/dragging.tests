@@ -1,16 +1,12 @@
 import test_tabs { BrowserTab, css }
-import ./builder { corner, in_house, open_editor, own_rooms_shown, save_room, slide, won_copy }
+import ./builder {
+  corner, in_house, open_editor, own_rooms_shown, point, save_room, slide, won_copy,
+}
 import ./phones { open_phone }
 import ./player { color_in, figure, open_game }
 import ./rules/own_room { OwnRoom }
 
 with test_tabs
-
-// Takes the mouse to a place in the room.
-fn point(tab: BrowserTab, x: F64, y: F64) {
-  scale = tab.bounding_box(css(".board")).width / 1280.0
-  tab.point_at(css(".board"), x * scale, y * scale)
-}
 
 fn drag_through(tab: BrowserTab, places: [(F64, F64)]) {
   for index, (x, y) in places {

@@ -1,10 +1,11 @@
 import test_tabs { BoundingBox, BrowserTab, css, wait }
 import ./builder {
-  add_heap, corner, fill_in, in_house, open_editor, own_rooms_shown, save_room, start_afresh,
-  won_copy,
+  add_heap, corner, fill_in, in_house, open_editor, own_rooms_shown, save_room, won_copy,
 }
 import ./phones { is_within, open_phone, screens }
-import ./player { color_in, figure, hold_key, number, open_game, pixel_in, win_bedroom }
+import ./player {
+  color_in, figure, hold_key, number, open_game, pixel_in, start_afresh, win_bedroom,
+}
 
 with test_tabs
 

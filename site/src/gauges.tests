@@ -2,7 +2,8 @@ import test_tabs { BoundingBox, BrowserTab, css, wait }
 import ./builder { add_balloon, add_heap, add_long_rug, in_house, open_editor, play_and_jump }
 import ./phones { is_within, open_phone, screens }
 import ./player {
-  color_in, figure, grams_on_bar, grams_shown, hold_key, number, open_game, reach_first_balloon,
+  color_in, figure, grams_on_bar, grams_shown, hold_agrees_with, hold_key, is_holding, number,
+  open_game, reach_first_balloon,
 }
 import ./rules/game { Game }
 import ./rules/referee { grip_by_hand, weight_by_hand, worn_by_hand }
@@ -51,18 +52,12 @@ test "the figures and the bars agree with the law while she hangs" {
   expect share(tab, ".foam", "i").is_near(F64(worn) / 24.0, 0.01)
 }
 
-fn keeps_the_rules(tab: BrowserTab) -> Bool {
-  is_holding = tab.count(css(".holding")) == 1
-  is_holding == (grams_shown(tab, "grip") >= grams_shown(tab, "weight"))
-    and number(tab, "worn") + number(tab, "loose") == 24
-}
-
 test "in every frame, she holds on just when the displayed grip bears her weight" {
   set_time_limit(120s)
   tab = open_game()
   reach_first_balloon(tab)
   always(
-    () => keeps_the_rules(tab),
+    () => hold_agrees_with(tab, "grip") and number(tab, "worn") + number(tab, "loose") == 24,
     () => {
       while grams_shown(tab, "grip") >= grams_shown(tab, "weight") {
         expect color_in(tab, "#actors", 680, 450) != "clear"
@@ -115,7 +110,7 @@ fn expect_exact_figures(tab: BrowserTab, game: Game) {
     "{loose} loose",
   ]
   expect ["now", "mark", "promise"].map(part => grams_on_bar(tab, part)) == [grip, weight, on_touch]
-  expect (tab.count(css(".holding")) == 1) == (game.hold is not :free)
+  expect is_holding(tab) == (game.hold is not :free)
   expect share(tab, ".grip", ".now").is_near(F64(grip) / 12_000.0, 0.001)
   expect share(tab, ".grip", ".mark").is_near(F64(weight) / 12_000.0, 0.01)
 }
@@ -211,13 +206,6 @@ test "she weighs 5.0 kg with 200 pieces on, until she touches a radiator" {
   expect readings(tab) == ["0.0 kg", "4.0 kg", "0.0 kg on a balloon"]
 }
 
-// While she hangs, the grip that she'd have on a balloon is the one that she has.
-fn reads_as_she_holds(tab: BrowserTab) -> Bool {
-  is_holding = tab.count(css(".holding")) == 1
-  weight = grams_shown(tab, "weight")
-  ["grip", "on-touch"].all(id => is_holding == (grams_shown(tab, id) >= weight))
-}
-
 // The nearest tenth is on the wrong side of her weight for just a few ticks, so this has a frame
 // for each.
 test "in every frame of a slip, she holds on just when the printed grip bears the printed weight" {
@@ -229,14 +217,15 @@ test "in every frame of a slip, she holds on just when the printed grip bears th
   if pieces > 0 { add_heap(tab, pieces) }
   play_and_jump(tab)
   wait(1s)
-  expect tab.count(css(".holding")) == 1 and number(tab, "worn") == pieces
+  expect is_holding(tab) and number(tab, "worn") == pieces
   while grams_on_bar(tab, "now") > 4400 { wait(100ms) }
 
+  // While she hangs, the grip that she'd have on a balloon is the one that she has.
   tab.set_frame_rate(120)
   always(
-    () => reads_as_she_holds(tab),
+    () => hold_agrees_with(tab, "grip") and hold_agrees_with(tab, "on-touch"),
     () => {
-      while tab.count(css(".holding")) == 1 { wait(8ms) }
+      while is_holding(tab) { wait(8ms) }
       expect (grams_shown(tab, "grip"), grams_shown(tab, "weight")) == first_fall
       wait(200ms)
     },

@@ -2,9 +2,9 @@
 import test_tabs { BrowserTab, css, wait }
 import ./builder {
   add_balloon, add_heap, add_long_rug, build_easy_climb, fill_in, open_editor, play_and_jump,
-  play_easy_climb, start_afresh,
+  play_easy_climb,
 }
-import ./player { color_in, figure, grams_shown, hold_key }
+import ./player { color_in, figure, hold_agrees_with, hold_key, is_holding, start_afresh }
 
 with test_tabs
 
@@ -12,12 +12,6 @@ with test_tabs
 fn has_fur_at(tab: BrowserTab, y: F64) -> Bool {
   places = List.filled_by(20, step => 600.0 + 5.0 * F64(step))
   places.any(x => color_in(tab, "#actors", x, y) is "#f6a44f" | "#d97b2e")
-}
-
-fn is_holding(tab: BrowserTab) -> Bool {
-  is_shown = tab.count(css(".holding")) == 1
-  expect is_shown == (grams_shown(tab, "grip") >= grams_shown(tab, "weight"))
-  is_shown
 }
 
 test "under four balloons, she's on the floor a second after her grip reads below her weight" {
@@ -28,8 +22,12 @@ test "under four balloons, she's on the floor a second after her grip reads belo
   play_and_jump(tab)
   wait(8s)
   expect has_fur_at(tab, 550) and not has_fur_at(tab, 628)
-  while is_holding(tab) { wait(50ms) }
-  expect figure(tab, "time") == "12.3 s"
+  while is_holding(tab) {
+    expect hold_agrees_with(tab, "grip")
+    wait(50ms)
+  }
+
+  expect hold_agrees_with(tab, "grip") and figure(tab, "time") == "12.3 s"
   wait(1s)
   expect color_in(tab, "#actors", 640, 550) != "#f6a44f" and has_fur_at(tab, 628)
 }
@@ -46,6 +44,7 @@ test "she's drawn on the shelf that stops her, while she holds a balloon and aft
   for _ in 0..10 {
     wait(1s)
     expect has_fur_at(tab, 510) and not has_fur_at(tab, 534) and not has_fur_at(tab, 545)
+    expect hold_agrees_with(tab, "grip")
     holds.push(is_holding(tab))
   }
 

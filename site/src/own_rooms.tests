@@ -1,7 +1,9 @@
 import json
 import test_tabs { css, open_tab, wait }
-import ./builder { in_house, own_rooms_shown, save_room, save_text, start_afresh, won_copy }
-import ./player { choose_room, color_in, figure, open_game, records_shown, win_bedroom }
+import ./builder { in_house, own_rooms_shown, save_room, save_text, won_copy }
+import ./player {
+  choose_room, color_in, figure, open_game, records_shown, start_afresh, win_bedroom,
+}
 
 with test_tabs
 

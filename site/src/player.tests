@@ -8,6 +8,12 @@ pub fn open_game() -> BrowserTab {
   tab
 }
 
+// The page's first frames are uneven, so a climb that has to be exact starts after those.
+pub fn start_afresh(tab: BrowserTab) {
+  wait(100ms)
+  tab.press("r")
+}
+
 pub fn figure(tab: BrowserTab, id: Str) -> Text { tab.texts(css("#{id}")).join("|") }
 
 // The whole number that a figure starts with.
@@ -27,6 +33,13 @@ pub fn grams_on_bar(tab: BrowserTab, part: Str) -> Int {
   style = tab.attribute(css(".grip .{part}"), "style") else panic(".{part} has no style")
   percent = style.cut(':').1?.cut('%').0.trim().to_float() else panic(".{part} has no percentage")
   (percent * 120.0).round().to_int_clamped()
+}
+
+pub fn is_holding(tab: BrowserTab) -> Bool { tab.count(css(".holding")) == 1 }
+
+// Whether she's shown to have a hold just if this printed grip bears her printed weight.
+pub fn hold_agrees_with(tab: BrowserTab, id: Str) -> Bool {
+  is_holding(tab) == (grams_shown(tab, id) >= grams_shown(tab, "weight"))
 }
 
 pub fn hold_key(tab: BrowserTab, key: Str, time: Duration) {

@@ -1,7 +1,8 @@
 import test_tabs { BrowserTab, css, open_tab, wait }
-import ./builder { in_house, open_editor, own_rooms_shown, save_room, start_afresh, won_copy }
+import ./builder { in_house, open_editor, own_rooms_shown, save_room, won_copy }
 import ./player {
-  choose_room, figure, hold_key, open_game, reach_first_balloon, records_shown, win_bedroom,
+  choose_room, figure, hold_key, open_game, reach_first_balloon, records_shown, start_afresh,
+  win_bedroom,
 }
 import ./rules/layout { Layout }
 import ./rules/link { forged }

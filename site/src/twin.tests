@@ -1,7 +1,7 @@
 // Plays the page and a game of the test's own side by side, with the same keys. So a test knows
 // exactly what each frame should show.
 import test_tabs { BrowserTab, wait }
-import ./player { choose_room, open_game }
+import ./player { choose_room, open_game, start_afresh }
 import ./rules/cat { Steer }
 import ./rules/game { Controls, Game }
 import ./rules/house { Level }
@@ -19,10 +19,7 @@ pub fn Twin.new(level: Level) -> Twin { Twin.in_tab(open_game(), level) }
 
 pub fn Twin.in_tab(tab: BrowserTab, level: Level) -> Twin {
   choose_room(tab, "{level.number()}. {level.title}")
-
-  // The page's first frames are uneven, so both games start after those.
-  wait(2 * frame)
-  tab.press("r")
+  start_afresh(tab)
   Twin { tab, game: Game(level.room()) }
 }
 

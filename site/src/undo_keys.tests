@@ -1,7 +1,9 @@
 // The keys for Undo and Redo, while the cursor is in one of the editor's fields.
 import random
 import test_tabs { BrowserTab, css, wait }
-import ./builder { build_easy_climb, corner, fill_in, in_house, open_editor, play_easy_climb }
+import ./builder {
+  build_easy_climb, corner, fill_in, in_house, open_editor, play_easy_climb, width_drawn,
+}
 import ./player { figure }
 
 with test_tabs
@@ -18,11 +20,6 @@ fn open_won_room() -> BrowserTab {
   expect figure(tab, "best") == record
   tab.click("Boxes 1")
   tab
-}
-
-fn width_drawn(tab: BrowserTab, name: Str) -> Int {
-  share = tab.bounding_box(name).width / tab.bounding_box(css(".board")).width
-  (share * 1280.0).round().to_int_clamped()
 }
 
 fn expect_boxes(tab: BrowserTab, width: Int, best: Str) {
