@@ -1,6 +1,6 @@
-import test_tabs { BoundingBox, BrowserTab, css, open_tab, wait }
+import test_tabs { BoundingBox, css, open_tab, wait }
 import ./builder { add_heap, add_long_rug, build_easy_climb, open_editor, play_easy_climb }
-import ./phones { is_within, open_phone, screens }
+import ./phones { box_around, checked_card, checked_layouts, is_within, open_phone, screens }
 import ./player { figure, hold_key, number, open_game, win_bedroom }
 import ./twin { Twin }
 import ./wins { win }
@@ -10,27 +10,10 @@ import ./rules/layout { Layout }
 import ./rules/link { Invitation }
 import ./rules/thing { Thing }
 import ./rules/vector { Vector }
-import ./touch_pad { checked_layouts }
 
 with test_tabs
 
 fn sleeping_cat(twin: Twin) -> BoundingBox { box_around(twin.tab, twin.game.scene.cat) }
-
-// Where she is on the screen as she sleeps, with her ears, her whiskers and her foam.
-pub fn box_around(tab: BrowserTab, cat: Cat) -> BoundingBox {
-  room = tab.bounding_box(css(".stage"))
-  scale = room.height / 720.0
-
-  // A narrow screen shows the end of the room that she's at.
-  left = if cat.feet.x < 640.0 { room.x } else { room.x + room.width - 1280.0 * scale }
-  reach = cat.radius + 20.0
-  BoundingBox {
-    x: left + (cat.feet.x - reach) * scale,
-    y: room.y + (cat.center().y - reach) * scale,
-    width: 2.0 * reach * scale,
-    height: (reach + cat.radius + 8.0) * scale,
-  }
-}
 
 test "on a small phone she's seen on her cushion, and the card's buttons work" {
   set_time_limit(120s)
@@ -41,23 +24,6 @@ test "on a small phone she's seen on her cushion, and the card's buttons work" {
   expect not twin.tab.bounding_box(css(".finish")).overlaps(sleeping_cat(twin))
   twin.tab.tap(button)
   expect (figure(twin.tab, "room"), figure(twin.tab, "time")) == (next, "0.0 s")
-}
-
-// Expects all of the card to be on the screen, with nothing over it, and returns where it is.
-pub fn checked_card(tab: BrowserTab, width: Int, height: Int) -> BoundingBox {
-  card = tab.bounding_box(css(".notice"))
-  expect is_within(card, BoundingBox { x: 0, y: 0, width: F64(width), height: F64(height) })
-  expect tab.bounding_boxes(css(".notice :is(h2, p, button)")).all(part => is_within(part, card))
-  expect not tab.overflows_horizontally(css(".notice"))
-
-  // It keeps off the pads too, or one jump too many would press its buttons.
-  others = tab.bounding_boxes(css(".pad, #advice, .gauge, .toolbar"))
-  expect others.filter(other => other.overlaps(card)).map(other => (width, height, other)) == []
-
-  // These steps fail if a corner is cut off.
-  tab.point_at(css(".notice"), 6, 6)
-  tab.point_at(css(".notice"), card.width - 6.0, card.height - 6.0)
-  card
 }
 
 test "in every room and on every screen, she and the whole of the finish card are in view" {

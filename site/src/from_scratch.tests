@@ -1,8 +1,7 @@
 // One room is built from nothing and won, by the keyboard alone and by touch alone.
 import test_tabs { BrowserTab, css, wait }
 import ./builder { corner, slide }
-import ./cards { box_around, checked_card }
-import ./phones { is_within, open_phone }
+import ./phones { box_around, checked_card, is_within, open_phone }
 import ./player { figure, hold_key, open_game }
 import ./rules/cat { Cat }
 import ./rules/vector { Vector }

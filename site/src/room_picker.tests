@@ -1,7 +1,6 @@
-import test_tabs { BrowserTab, css, open_blank_tab, wait }
+import test_tabs { css, wait }
 import ./player {
-  choose_room, figure, grams_on_bar, number, open_game, reach_first_balloon, records_shown,
-  win_bedroom,
+  choose_room, figure, grams_on_bar, number, open_game, reach_first_balloon, win_bedroom,
 }
 
 with test_tabs
@@ -46,44 +45,6 @@ test "looking at the rooms pauses a climb, and doesn't lose it" {
   wait(1s)
   tab.click("Close")
   expect grams_on_bar(tab, "now") == grip and tab.is_visible("Resume")
-}
-
-test "records that can't be read are as good as none" {
-  tab = open_blank_tab()
-  tab.store(:local, "records", `{"rooms": {"bedroom": {"fewest_ticks": -1}}}`)
-  tab.visit("/")
-  expect figure(tab, "room") == "1. The Bedroom"
-}
-
-fn open_with_one_bad_record() -> BrowserTab {
-  tab = open_game()
-  bedroom = `"bedroom": {"fewest_ticks": 900, "most_foam": 3}`
-  landing = `"landing": {"fewest_ticks": -1}`
-  attic = `"attic": {"fewest_ticks": 1200, "most_foam": 7}`
-  tab.store(:local, "records", "\{\"rooms\": \{{bedroom}, {landing}, {attic}}}")
-  tab.reload()
-  tab
-}
-
-test "an unreadable record costs only its own room" {
-  tab = open_with_one_bad_record()
-  expect figure(tab, "room") == "2. The Landing"
-  expect records_shown(tab) == [
-    "1. The Bedroom Fastest 7.5 s · Roundest 3 pieces",
-    "6. The Attic Fastest 10.0 s · Roundest 7 pieces",
-  ]
-}
-
-test "a win keeps the good records that were saved beside an unreadable one" {
-  set_time_limit(120s)
-  tab = open_with_one_bad_record()
-  choose_room(tab, "1. The Bedroom")
-  win_bedroom(tab)
-  tab.reload()
-  expect records_shown(tab) == [
-    "1. The Bedroom Fastest 5.8 s · Roundest 9 pieces",
-    "6. The Attic Fastest 10.0 s · Roundest 7 pieces",
-  ]
 }
 
 test "a room can be won when nothing can be saved" {

@@ -1,7 +1,7 @@
 import json
 import random
-import test_tabs { css }
-import ./player { figure, number, open_game, records_shown, win_bedroom }
+import test_tabs { BrowserTab, css, open_blank_tab }
+import ./player { choose_room, figure, number, open_game, records_shown, win_bedroom }
 import ./twin { Twin }
 import ./wins { win }
 
@@ -43,6 +43,43 @@ fn record(name: Str, seconds: Int, foam: Int) -> Text {
 }
 
 fn saved_text(entries: [Text]) -> Text { `{"rooms": {` + entries.join(", ") + `}}` }
+
+test "records that can't be read are as good as none" {
+  tab = open_blank_tab()
+  tab.store(:local, "records", `{"rooms": {"bedroom": {"fewest_ticks": -1}}}`)
+  tab.visit("/")
+  expect figure(tab, "room") == "1. The Bedroom"
+}
+
+fn open_with_one_bad_record() -> BrowserTab {
+  tab = open_game()
+  bedroom = `"bedroom": {"fewest_ticks": 900, "most_foam": 3}`
+  landing = `"landing": {"fewest_ticks": -1}`
+  tab.store(:local, "records", saved_text([bedroom, landing, record("attic", 10, 7)]))
+  tab.reload()
+  tab
+}
+
+test "an unreadable record costs only its own room" {
+  tab = open_with_one_bad_record()
+  expect figure(tab, "room") == "2. The Landing"
+  expect records_shown(tab) == [
+    "1. The Bedroom Fastest 7.5 s · Roundest 3 pieces",
+    "6. The Attic Fastest 10.0 s · Roundest 7 pieces",
+  ]
+}
+
+test "a win keeps the good records that were saved beside an unreadable one" {
+  set_time_limit(120s)
+  tab = open_with_one_bad_record()
+  choose_room(tab, "1. The Bedroom")
+  win_bedroom(tab)
+  tab.reload()
+  expect records_shown(tab) == [
+    "1. The Bedroom Fastest 5.8 s · Roundest 9 pieces",
+    "6. The Attic Fastest 10.0 s · Roundest 7 pieces",
+  ]
+}
 
 test "every good record is shown, and no other, whatever is saved beside it" {
   set_time_limit(120s)

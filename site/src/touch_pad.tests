@@ -1,5 +1,5 @@
-import test_tabs { BoundingBox, BrowserTab, css, wait }
-import ./phones { is_within, open_phone, screens }
+import test_tabs { css, wait }
+import ./phones { checked_layouts, open_phone, screens }
 import ./player { choose_room, figure, hold_key, number, reach_first_balloon }
 import ./rules/layout { Layout }
 import ./rules/link { Invitation }
@@ -78,32 +78,6 @@ test "Jump is clear of the landing's radiator, and each button is still big enou
   expect not tab.bounding_box(css("#jump")).overlaps(tab.bounding_box(css(".stage")))
   expect tab.bounding_boxes(css(".pad > span")).count(box => min(box.width, box.height) >= 44.0)
     == 3
-}
-
-// Expects all that a player needs to be in view on each screen, and returns where it is.
-pub fn checked_layouts(tab: BrowserTab) -> List<List<BoundingBox>> {
-  var layouts = List<List<BoundingBox>>()
-  for (width, height) in screens {
-    tab.resize(width, height)
-    screen = BoundingBox { x: 0, y: 0, width: F64(width), height: F64(height) }
-    parts = tab.bounding_boxes(css(".toolbar, .gauge, .stage, .pad"))
-    header = tab.bounding_boxes(css("#room, #to-beat, .masthead button"))
-    expect header.all(
-      part => is_within(part, screen) and header.count(it => it.overlaps(part)) == 1
-    )
-    expect parts.filter(part => not is_within(part, screen)).map(part => (screen, part)) == []
-
-    gauges = tab.bounding_boxes(css(".gauge"))
-    figures = tab.bounding_boxes(css(".gauge :is(b, small)")).filter(box => box.width > 0.0)
-    for box in figures {
-      expect gauges.any(gauge => is_within(box, gauge))
-      expect figures.count(other => other.overlaps(box)) == 1
-    }
-
-    layouts.push(parts)
-  }
-
-  layouts
 }
 
 test "on any screen, the room, the gauges and the pads are in view, and stay where they are" {
