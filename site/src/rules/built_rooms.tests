@@ -2,10 +2,11 @@
 import random
 import ./cat { Steer }
 import ./changes { Change }
-import ./game { Controls, Event, Game }
+import ./driver { play_for }
+import ./game { Event, Game }
 import ./heaps { cell_middle }
 import ./house { built }
-import ./referee { place_of, refereed_step }
+import ./referee { place_of }
 import ./thing { Drift }
 import ./vector { Vector }
 
@@ -18,23 +19,17 @@ fn balloon_at(index: Size, right: Int = 0, down: Int = 0) -> List<Change> {
     + List.filled(down, Change.nudge(index, 0, 50))
 }
 
-fn Game.press_for(edit self, steer: Steer, ticks: Int) -> List<Event> {
-  var events = List<Event>()
-  for _ in 0..ticks { events.append(refereed_step(edit self, Controls { steer })) }
-  events
-}
-
 // From a new room's start, she charges up and jumps from the middle of the room.
 fn Game.run_and_jump(edit self) {
   for (steer, ticks) in [(Steer.right, 300), (Steer.left, 144), (Steer.straight, 24)] {
-    _ = @press_for(steer, ticks)
+    play_for(edit self, ticks, steer: steer)
   }
 
   @press_jump()
 }
 
 fn Game.wait_for(edit self, event: Event) {
-  while not @press_for(:straight, 1).has(event) { expect @seconds() < 20.0 }
+  while not play_for(edit self, 1).has(event) { expect @seconds() < 20.0 }
 }
 
 test "under any number of balloons she slips, never rises, and is down within a second" {
@@ -53,7 +48,7 @@ test "under any number of balloons she slips, never rises, and is down within a 
   expect game.seconds().is_near(if is_row { 12.4 } else { 12.3 }, 0.05)
   for _ in 0..120 {
     height = game.scene.cat.feet.y
-    expect game.press_for(:straight, 1) == [] and game.scene.cat.feet.y >= height
+    expect play_for(edit game, 1) == [] and game.scene.cat.feet.y >= height
   }
 
   expect game.scene.cat.feet.y == 650.0
@@ -84,7 +79,7 @@ test "no bunch of balloons keeps her up without a hold, whatever her charge" (se
   // She jumps again whenever she lands, until her charge has nearly gone.
   var ticks_aloft = 0
   while game.scene.charge > 1000 {
-    _ = refereed_step(edit game, Controls { is_jump_held: true })
+    play_for(edit game, 1, is_jump_held: true)
     is_aloft = game.hold is :free and not game.scene.cat.is_on_ground
     ticks_aloft = if is_aloft { ticks_aloft + 1 } else { 0 }
     expect ticks_aloft < 4 * 120
@@ -100,7 +95,7 @@ test "several balloons still lift a jump to a height that one can't" {
 
   var game = built(changes)
   game.run_and_jump()
-  expect game.press_for(:straight, 240).has(:caught) == is_caught
+  expect play_for(edit game, 240).has(:caught) == is_caught
 }
 
 // Low boxes beside a low wardrobe, and a rug, at 2 and 3.
@@ -113,13 +108,10 @@ test "she wins on the wardrobe and stays there, with a balloon over the cushion 
   over_cushion = balloon_at(4, right: 10) + List.filled(2, Change.nudge(4, 0, 10))
   (balloon, tenths) = each((over_cushion, 31), (List<Change>(), 30))
   var game = built(easy_climb() + balloon)
-  var events = game.press_for(:right, 216)
+  var events = play_for(edit game, 216, steer: :right)
   game.press_jump()
-  for _ in 0..180 {
-    events.append(refereed_step(edit game, Controls { steer: :right, is_jump_held: true }))
-  }
-
-  events.append(game.press_for(:straight, 600))
+  events.append(play_for(edit game, 180, steer: :right, is_jump_held: true))
+  events.append(play_for(edit game, 600))
   expect game.finish is some(finish) and finish.ticks / 12 == tenths
   expect events.has(:caught) == (not balloon.is_empty()) and not events.has(:slipped)
   expect (game.scene.cat.feet - Vector(1140.0, 450.0)).length() < 10.0
@@ -132,16 +124,16 @@ test "she comes up through a shelf to a balloon, and holds on with her feet on i
   )
   game.run_and_jump()
   while game.scene.cat.feet.y > 530.0 {
-    _ = game.press_for(:straight, 1)
+    play_for(edit game, 1)
     expect game.seconds() < 5.0
   }
 
-  while not game.press_for(:straight, 1).has(:slipped) {
+  while not play_for(edit game, 1).has(:slipped) {
     expect game.scene.cat.feet.y <= 530.0 and game.hold is :hanging(_)
   }
 
   expect not game.scene.could_hold()
-  expect game.press_for(:straight, 120) == []
+  expect play_for(edit game, 120) == []
   expect game.scene.cat.is_on_ground and game.scene.cat.feet.y == 530.0
 }
 
@@ -158,10 +150,10 @@ test "no play among balloons and shelves takes her down through one" (seed: u32)
 
   var game = built(changes + random_bunch(7, edit rng))
   game.run_and_jump()
-  _ = game.press_for(:straight, 240)
+  play_for(edit game, 240)
   for _ in 0..12 {
     if rng.below(3) == 0 { game.press_jump() }
-    _ = game.press_for(Steer.all[rng.below(3)], rng.below(120))
+    play_for(edit game, rng.below(120), steer: Steer.all[rng.below(3)])
   }
 }
 
@@ -174,7 +166,7 @@ test "a balloon that drifts down through her shelf leaves her on it, once it's t
     :add(:balloon(drift)),
     :drag(4, 140, 30),
   ])
-  _ = game.press_for(:straight, 480)
+  play_for(edit game, 480)
   game.run_and_jump()
   game.wait_for(:slipped)
   expect game.scene.could_hold() and game.scene.cat.feet.y == 440.0
@@ -183,7 +175,7 @@ test "a balloon that drifts down through her shelf leaves her on it, once it's t
 test "a radiator on a rug zaps her once as she passes, and once more on the way back" {
   var game = built([long_rug, :add(:radiator)])
   for steer in [Steer.right, Steer.left] {
-    expect game.press_for(steer, 300) == [:zapped]
+    expect play_for(edit game, 300, steer: steer) == [:zapped]
     expect game.scene.charge > 0
   }
 }
@@ -198,7 +190,7 @@ test "one pass of a radiator on a rug is one zap, however round she is" (pieces:
 
   var game = built(changes)
   for steer in [Steer.right, Steer.left] {
-    expect game.press_for(steer, 400).count(event => event == :zapped) == 1
+    expect play_for(edit game, 400, steer: steer).count(event => event == :zapped) == 1
   }
 }
 
@@ -208,7 +200,7 @@ fn Game.expect_still(edit self, pieces: Int) {
   expect foam.size == pieces and foam.all(piece => piece is :resting(_))
   cells = foam.filter_map(place_of).map(cell_middle)
   expect cells.all(cell => cells.count(other => other == cell) == 1)
-  _ = @press_for(:straight, 60)
+  play_for(edit self, 60)
   expect @scene.foam.pieces == foam
 }
 
@@ -218,12 +210,12 @@ test "foam that piles up beside low boxes comes to rest" {
     long_rug, :add(:furniture(:boxes, 120)), :set_height(3, each(10, 20, 30)),
     :add(:heap(9)), :reshape(4, :heap(100)), :add(:radiator),
   ])
-  _ = game.press_for(:right, 4 * 120)
+  play_for(edit game, 4 * 120, steer: :right)
 
   // It settles by itself, before it would be made to stop rolling.
-  _ = game.press_for(:straight, 8 * 120)
+  play_for(edit game, 8 * 120)
   game.expect_still(100)
-  _ = game.press_for(:straight, 33 * 120)
+  play_for(edit game, 33 * 120)
   game.expect_still(100)
 }
 
@@ -235,7 +227,7 @@ test "heaps that are built in one place against the ceiling spread out, and come
 
   var game = built(changes)
   expect game.scene.room.spills.all(spill => spill.foot == Vector(640.0, 10.0))
-  _ = game.press_for(:straight, 120)
+  play_for(edit game, 120)
   game.expect_still(3)
   expect game.scene.foam.pieces.all(piece => place_of(piece)?.y == 5.0)
 }

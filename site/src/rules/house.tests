@@ -1,58 +1,13 @@
 import random
-import ./cat { Steer }
 import ./changes { Change, changed, random_layout }
+import ./driver { Fidget, Move, play, play_fidget, play_for, random_fidget, steer_until }
 import ./game { Controls, Event, Game }
 import ./heaps { cell_middle }
 import ./layout { Layout }
-import ./referee { place_of, refereed_step }
+import ./referee { place_of }
 import ./room { ticks_per_second }
 import ./thing { Drift }
 import ./vector { Vector }
-
-// The things that a player does, using nothing but the controls.
-type Move =
-  | walk(x: F64)
-  | rub(from: F64, to: F64)
-  | jump(Steer)
-  | bounce_up(top: F64)
-  | await_balloon(index: Size, near: Vector)
-  | pause(ticks: Int)
-
-fn Game.steer_until(edit self, controls: Controls, is_done: fn(Game) -> Bool) {
-  for _ in 0..20 * ticks_per_second {
-    _ = refereed_step(edit self, controls)
-    if is_done(self) { return }
-  }
-}
-
-fn Game.play(edit self, move: Move) {
-  match move {
-    :walk(x) => {
-      steer: Steer = if x > @scene.cat.feet.x { :right } else { :left }
-      @steer_until(Controls { steer }, game => (x - game.scene.cat.feet.x) * steer.sign < 22.0)
-      @steer_until(Controls {}, game => game.scene.cat.velocity.x == 0.0)
-    }
-    :rub(from, to) => for _ in 0..8 {
-      if @scene.charge > 11_000 { return }
-      @play(:walk(from))
-      @play(:walk(to))
-    }
-    :jump(steer) => {
-      @press_jump()
-      @steer_until(
-        Controls { steer },
-        game => game.hold is :hanging(_) or game.scene.cat.ticks_to_jump > 0,
-      )
-    }
-    :bounce_up(top) => {
-      @steer_until(Controls { is_jump_held: true }, game => game.scene.cat.feet.y < top)
-      @steer_until(Controls {}, game => game.scene.cat.is_on_ground)
-    }
-    :await_balloon(index, near) =>
-      @steer_until(Controls {}, game => (game.scene.balloons[index].center - near).length() < 40.0)
-    :pause(ticks) => for _ in 0..ticks { _ = refereed_step(edit self, Controls {}) }
-  }
-}
 
 const study_climb: List<Move> = [
   :rub(380.0, 80.0), :walk(200.0), :jump(:straight), :jump(:right), :jump(:right),
@@ -91,8 +46,8 @@ fn route(level: Level) -> List<Move> {
 fn played(level: Level, moves: [Move], hesitation: Int = 60) -> Game {
   var game = Game(level.room())
   for move in moves {
-    game.play(move)
-    if move is :jump(_) and game.hold is :hanging(_) { game.play(:pause(hesitation)) }
+    play(edit game, move)
+    if move is :jump(_) and game.hold is :hanging(_) { play(edit game, :pause(hesitation)) }
   }
 
   game
@@ -123,25 +78,10 @@ test "a slow first climb of the study ends smothered, and clears the way for the
 test "foam that's left in the attic's loft can be fetched down, so she's never stranded" {
   var game = played(:attic, route(:attic)[..6])
   for move in [Move.walk(520.0), :pause(240), :rub(880.0, 580.0), :walk(140.0), :bounce_up(440.0)] {
-    game.play(move)
+    play(edit game, move)
   }
 
   expect game.scene.cat.feet.y == 440.0 and game.scene.foam.worn() > 30
-}
-
-// A stretch of aimless play.
-data Fidget { controls: Controls, presses_jump: Bool, ticks: u8 }
-
-fn Game.fidget(edit self, fidget: Fidget) -> List<Event> {
-  if fidget.presses_jump { @press_jump() }
-  var events = List<Event>()
-  for _ in 0..=fidget.ticks { events.append(refereed_step(edit self, fidget.controls)) }
-  events
-}
-
-fn random_fidget(edit rng: random.Rng) -> Fidget {
-  controls = Controls { steer: Steer.all[rng.below(3)], is_jump_held: rng.below(6) == 0 }
-  Fidget { controls, presses_jump: rng.below(3) == 0, ticks: u8(rng.below(120)) }
 }
 
 // Aimless play seldom climbs far, so it starts from somewhere along the way to the wardrobe.
@@ -149,12 +89,12 @@ test "no play in any room breaks a rule" (level: Level, progress: u8, fidgets: L
   set_time_limit(120s)
   moves = route(level)
   var game = played(level, moves[..progress % (moves.size + 1)])
-  for fidget in fidgets { _ = game.fidget(fidget) }
+  for fidget in fidgets { play_fidget(edit game, fidget) }
   game.expect_foam_to_settle()
 }
 
 fn Game.expect_foam_to_settle(edit self) {
-  @steer_until(Controls {}, game => game.flying_pieces() == 0)
+  steer_until(edit self, Controls {}, game => game.flying_pieces() == 0)
   expect @flying_pieces() == 0
   cells = @scene.foam.pieces.filter_map(place_of).map(cell_middle)
   expect cells.all(cell => cells.count(other => other == cell) == 1)
@@ -167,13 +107,16 @@ test "long play from every stage of every room keeps the rules, and its foam the
   level = Level.all[each(0..Level.all.size)]
   var stage = Game(level.room()), rng = random.new(level.number()), seen = Set<Event>()
   for move in route(level) {
-    stage.play(move)
+    play(edit stage, move)
 
     // It takes a long wait to slip from a balloon.
     for idle_ticks in [0, 10 * ticks_per_second] {
-      var game = copy stage, events = List<Event>()
-      for _ in 0..idle_ticks { events.append(refereed_step(edit game, Controls {})) }
-      for _ in 0..20 { events.append(game.fidget(random_fidget(edit rng))) }
+      var game = copy stage
+      var events = play_for(edit game, idle_ticks)
+      for _ in 0..20 {
+        events.append(play_fidget(edit game, random_fidget(edit rng)))
+      }
+
       for event in events { seen.add(event) }
       game.expect_foam_to_settle()
     }
@@ -197,7 +140,7 @@ test "a balloon that drifts quickly from wall to wall stays in the room" {
   drift =
     each(Drift { across: 1200, down: 0, seconds: 2 }, Drift { across: 0, down: 550, seconds: 2 })
   var game = built([:add(:balloon(drift))])
-  game.play(:pause(6 * ticks_per_second))
+  play(edit game, :pause(6 * ticks_per_second))
 }
 
 test "a drift keeps to its seconds, however far it swings and whatever walls it bumps" {
@@ -231,17 +174,17 @@ test "a cat who grows too round for a shelf by the ceiling is squeezed off it" {
 
   var game = built(changes)
   expect game.scene.cat.feet.y == 60.0
-  game.play(:rub(950.0, 100.0))
+  play(edit game, :rub(950.0, 100.0))
   expect game.scene.foam.worn() > 13 and game.scene.cat.feet.y == 650.0
 }
 
 test "a leap at the wall from a balloon that's beside it rebounds" {
   var game = built([:add(:rug(1280)), :add(:balloon(none)), :drag(3, -2000, 200)])
-  game.play(:rub(900.0, 300.0))
-  game.steer_until(Controls { steer: :left }, it => it.hold is :hanging(_))
-  for _ in 0..60 { _ = refereed_step(edit game, Controls { steer: :left }) }
+  play(edit game, :rub(900.0, 300.0))
+  steer_until(edit game, Controls { steer: :left }, it => it.hold is :hanging(_))
+  play_for(edit game, 60, steer: :left)
   game.press_jump()
-  expect refereed_step(edit game, Controls { steer: :left }).has(:jumped)
+  expect play_for(edit game, 1, steer: :left).has(:jumped)
   expect game.scene.cat.feet.x == 24.0
 }
 
@@ -254,9 +197,9 @@ test "she can wear all 200 pieces, and a radiator gives them all back" {
   var game = built([
     :add(:heap(100)), :add(:heap(100)), :add(:rug(1000)), :add(:radiator), :drag(5, 2000, 0),
   ])
-  for x in [1000.0, 200.0, 1000.0, 200.0, 1000.0, 200.0] { game.play(:walk(x)) }
+  for x in [1000.0, 200.0, 1000.0, 200.0, 1000.0, 200.0] { play(edit game, :walk(x)) }
   expect (game.scene.foam.worn(), game.scene.foam.loose()) == (200, 0)
-  game.play(:walk(1200.0))
+  play(edit game, :walk(1200.0))
   game.expect_foam_to_settle()
   expect (game.scene.foam.worn(), game.scene.foam.loose()) == (0, 200)
 }
@@ -265,13 +208,15 @@ test "no play in a room that a player has built breaks a rule" (seed: u32) {
   set_time_limit(120s)
   var rng = random.new(seed)
   var game = Game(random_layout(edit rng).room())
-  game.play(:pause(2))
+  play(edit game, :pause(2))
   expect game.finish is none
 
   // She needs a charge before much can happen.
   if game.scene.room.rugs.first_where(rug => rug.top == 650.0) is some(rug) {
-    for x in [rug.left, rug.right, rug.left, rug.right] { game.play(:walk(x.clamp(100, 1180))) }
+    for x in [rug.left, rug.right, rug.left, rug.right] {
+      play(edit game, :walk(x.clamp(100, 1180)))
+    }
   }
 
-  for _ in 0..20 { _ = game.fidget(random_fidget(edit rng)) }
+  for _ in 0..20 { play_fidget(edit game, random_fidget(edit rng)) }
 }
