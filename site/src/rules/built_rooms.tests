@@ -3,8 +3,8 @@ import random
 import ./cat { Steer }
 import ./changes { Change }
 import ./driver { play_for }
+import ./foam { expect_settled }
 import ./game { Event, Game }
-import ./heaps { cell_middle }
 import ./house { built }
 import ./referee { place_of }
 import ./thing { Drift }
@@ -194,14 +194,13 @@ test "one pass of a radiator on a rug is one zap, however round she is" (pieces:
   }
 }
 
-// Every piece is loose and at rest, in a place of its own, and stays there.
-fn Game.expect_still(edit self, pieces: Int) {
-  foam = copy @scene.foam.pieces
-  expect foam.size == pieces and foam.all(piece => piece is :resting(_))
-  cells = foam.filter_map(place_of).map(cell_middle)
-  expect cells.all(cell => cells.count(other => other == cell) == 1)
+// This many pieces are all loose, have already settled, and stay where they are.
+fn Game.expect_lasting_pile(edit self, pieces: Int) {
+  foam = copy @scene.foam
+  expect (foam.loose(), foam.worn()) == (pieces, 0)
+  expect_settled(foam)
   play_for(edit self, 60)
-  expect @scene.foam.pieces == foam
+  expect @scene.foam.pieces == foam.pieces
 }
 
 test "foam that piles up beside low boxes comes to rest" {
@@ -214,9 +213,9 @@ test "foam that piles up beside low boxes comes to rest" {
 
   // It settles by itself, before it would be made to stop rolling.
   play_for(edit game, 8 * 120)
-  game.expect_still(100)
+  game.expect_lasting_pile(100)
   play_for(edit game, 33 * 120)
-  game.expect_still(100)
+  game.expect_lasting_pile(100)
 }
 
 test "heaps that are built in one place against the ceiling spread out, and come to rest" {
@@ -228,6 +227,6 @@ test "heaps that are built in one place against the ceiling spread out, and come
   var game = built(changes)
   expect game.scene.room.spills.all(spill => spill.foot == Vector(640.0, 10.0))
   play_for(edit game, 120)
-  game.expect_still(3)
+  game.expect_lasting_pile(3)
   expect game.scene.foam.pieces.all(piece => place_of(piece)?.y == 5.0)
 }

@@ -1,6 +1,7 @@
 // Helpers that play a game by its controls alone, while the referee watches every tick.
 import random
 import ./cat { Steer }
+import ./foam { expect_settled, is_still }
 import ./game { Controls, Event, Game }
 import ./referee { refereed_step }
 import ./room { ticks_per_second }
@@ -87,4 +88,10 @@ pub fn play_fidget(edit game: Game, fidget: Fidget) -> ignorable List<Event> {
 pub fn random_fidget(edit rng: random.Rng) -> Fidget {
   controls = Controls { steer: Steer.all[rng.below(3)], is_jump_held: rng.below(6) == 0 }
   Fidget { controls, presses_jump: rng.below(3) == 0, ticks: u8(rng.below(120)) }
+}
+
+// Lets go of the controls until no piece is moving.
+pub fn let_foam_settle(edit game: Game) {
+  steer_until(edit game, Controls {}, it => is_still(it.scene.foam))
+  expect_settled(game.scene.foam)
 }

@@ -28,6 +28,18 @@ fn Foam.resting_places(self) -> List<Vector> {
   @pieces.filter_map(piece => if piece is :resting(position) { some(position) } else { none })
 }
 
+pub fn is_still(foam: Foam) -> Bool { not foam.pieces.any(piece => piece is :flying(_, _)) }
+
+// Every loose piece is at rest, in a place of its own. If `may_reach_ceiling` is true, those at the
+// very top may share one.
+pub fn expect_settled(foam: Foam, may_reach_ceiling: Bool = false) {
+  expect is_still(foam)
+  cells = foam.resting_places().map(cell_middle)
+  for cell in cells {
+    expect cells.count(other => other == cell) == 1 or (may_reach_ceiling and cell.y == 5.0)
+  }
+}
+
 test "a spill starts as a pyramid" {
   expect heap_at(300.0, 4).resting_places()
     == [Vector(305.0, 645.0), Vector(295.0, 645.0), Vector(305.0, 635.0), Vector(315.0, 645.0)]
@@ -66,12 +78,12 @@ test "the foam that she wears smothers her pull on the rest" {
 }
 
 test "each piece that she wears sits inside her ball of foam" {
-  // No room has this many.
-  for order in 0..150 { expect place_on_fur(order).length() < radius_with(order + 1) }
+  // A room can have 200 pieces.
+  for order in 0..200 { expect place_on_fur(order).length() < radius_with(order + 1) }
 }
 
 test "no piece that she wears sits on top of another" {
-  for order in 0..150 {
+  for order in 0..200 {
     for earlier in 0..order {
       expect (place_on_fur(order) - place_on_fur(earlier)).length() > 5.0
     }
@@ -93,10 +105,10 @@ test "foam that's shed settles in a pile below her, with no two pieces in one pl
 
   foam.shed(Vector(x, 610.0))
   foam.run(fur_at(x, 0), 5)
+  expect_settled(foam)
   places = foam.resting_places().map(cell_middle)
   expect places.size == 49
   expect places.all(place => (place.x - x).abs() < 100.0 and place.y > 540.0)
-  expect places.all(place => places.count(other => other == place) == 1)
   expect places.any(place => place.y < 620.0)
 }
 
@@ -141,8 +153,6 @@ fn disturbed(room: Room, edit rng: random.Rng) -> Foam {
   foam
 }
 
-fn Foam.is_still(self) -> Bool { not @pieces.any(piece => piece is :flying(_, _)) }
-
 test "in any room, every loose piece is still after 15 seconds without charge" (seed: u32) {
   set_time_limit(120s)
   var rng = random.new(seed)
@@ -151,11 +161,8 @@ test "in any room, every loose piece is still after 15 seconds without charge" (
   for _ in 0..15 * ticks_per_second { foam.step(fur_at(30.0, 0), room) }
   settled = copy foam.pieces
   foam.step(fur_at(30.0, 0), room)
-  expect foam.is_still() and foam.pieces == settled
-
-  // Only a pile that has reached the ceiling may have two pieces in one place.
-  cells = foam.resting_places().map(cell_middle)
-  expect cells.all(cell => cell.y == 5.0 or cells.count(other => other == cell) == 1)
+  expect foam.pieces == settled
+  expect_settled(foam, may_reach_ceiling: true)
 }
 
 test "more pieces than fit between a shelf and the ceiling still come to rest there" {

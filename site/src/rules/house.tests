@@ -1,10 +1,10 @@
 import random
 import ./changes { Change, changed, random_layout }
-import ./driver { Fidget, Move, play, play_fidget, play_for, random_fidget, steer_until }
+import ./driver {
+  Fidget, Move, let_foam_settle, play, play_fidget, play_for, random_fidget, steer_until,
+}
 import ./game { Controls, Event, Game }
-import ./heaps { cell_middle }
 import ./layout { Layout }
-import ./referee { place_of }
 import ./room { ticks_per_second }
 import ./thing { Drift }
 import ./vector { Vector }
@@ -90,17 +90,8 @@ test "no play in any room breaks a rule" (level: Level, progress: u8, fidgets: L
   moves = route(level)
   var game = played(level, moves[..progress % (moves.size + 1)])
   for fidget in fidgets { play_fidget(edit game, fidget) }
-  game.expect_foam_to_settle()
+  let_foam_settle(edit game)
 }
-
-fn Game.expect_foam_to_settle(edit self) {
-  steer_until(edit self, Controls {}, game => game.flying_pieces() == 0)
-  expect @flying_pieces() == 0
-  cells = @scene.foam.pieces.filter_map(place_of).map(cell_middle)
-  expect cells.all(cell => cells.count(other => other == cell) == 1)
-}
-
-fn Game.flying_pieces(self) -> Int { @scene.foam.pieces.count(piece => piece is :flying(_, _)) }
 
 test "long play from every stage of every room keeps the rules, and its foam then settles" {
   set_time_limit(120s)
@@ -118,7 +109,7 @@ test "long play from every stage of every room keeps the rules, and its foam the
       }
 
       for event in events { seen.add(event) }
-      game.expect_foam_to_settle()
+      let_foam_settle(edit game)
     }
   }
 
@@ -190,7 +181,7 @@ test "a leap at the wall from a balloon that's beside it rebounds" {
 
 test "heaps that are built in one another spread out, so that no piece hides another" {
   var game = built([:add(:heap(100)), :add(:heap(100)), :drag(2, -2000, 0), :drag(3, -2000, 0)])
-  game.expect_foam_to_settle()
+  let_foam_settle(edit game)
 }
 
 test "she can wear all 200 pieces, and a radiator gives them all back" {
@@ -200,7 +191,7 @@ test "she can wear all 200 pieces, and a radiator gives them all back" {
   for x in [1000.0, 200.0, 1000.0, 200.0, 1000.0, 200.0] { play(edit game, :walk(x)) }
   expect (game.scene.foam.worn(), game.scene.foam.loose()) == (200, 0)
   play(edit game, :walk(1200.0))
-  game.expect_foam_to_settle()
+  let_foam_settle(edit game)
   expect (game.scene.foam.worn(), game.scene.foam.loose()) == (0, 200)
 }
 
