@@ -3,7 +3,7 @@ import ./house { Level }
 import ./room { FurnitureKind }
 import ./thing { Kind }
 
-fn after(layout: Layout, changes: [Change]) -> Layout {
+pub fn after(layout: Layout, changes: [Change]) -> Layout {
   var result = layout
   for change in changes { result = changed(result, change) }
   result
@@ -135,7 +135,7 @@ pub fn random_layout(edit rng: random.Rng) -> Layout {
   layout
 }
 
-// Where something should end up that stood at `was`, worked out from the ticket's words.
+// Where something should end up that stood at `was`, worked out from README.md's rule.
 fn height_after_drop(was: Thing, things: [Thing]) -> Int {
   var height = 650
   for piece in things {

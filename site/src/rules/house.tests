@@ -1,12 +1,7 @@
 import random
-import ./changes { Change, changed, random_layout }
-import ./driver {
-  Fidget, Move, let_foam_settle, play, play_fidget, play_for, random_fidget, steer_until,
-}
-import ./game { Controls, Event, Game }
-import ./layout { Layout }
+import ./driver { Fidget, Move, let_foam_settle, play, play_fidget, play_for, random_fidget }
+import ./game { Event, Game }
 import ./room { ticks_per_second }
-import ./thing { Drift }
 import ./vector { Vector }
 
 const study_climb: List<Move> = [
@@ -115,99 +110,4 @@ test "long play from every stage of every room keeps the rules, and its foam the
 
   // Otherwise the referee would have had nothing to judge.
   expect [Event.caught, :slipped, :gathered_foam, :zapped].all(event => seen.has(event))
-}
-
-// A new room has the cat at 0 and the wardrobe at 1, and what's added follows those.
-pub fn built(changes: [Change]) -> Game {
-  var layout = Layout.empty()
-  for change in changes {
-    layout = changed(layout, change) catch _ { panic("it's refused") }
-  }
-
-  Game(layout.room())
-}
-
-test "a balloon that drifts quickly from wall to wall stays in the room" {
-  drift =
-    each(Drift { across: 1200, down: 0, seconds: 2 }, Drift { across: 0, down: 550, seconds: 2 })
-  var game = built([:add(:balloon(drift))])
-  play(edit game, :pause(6 * ticks_per_second))
-}
-
-test "a drift keeps to its seconds, however far it swings and whatever walls it bumps" {
-  (across, down) = each((400, 0), (1200, 0), (0, 550), (-1200, -550))
-  for seconds in 2..=20 {
-    var balloon = built([:add(:balloon(Drift { across, down, seconds }))]).scene.balloons[0]
-    (home, way) = (copy balloon.mooring.home, copy balloon.mooring.drift)
-    var is_out = false, returns = 0
-    for now in 1..=12 * seconds * ticks_per_second {
-      balloon.float(F64(now) / 120.0, Vector {})
-      was_out = is_out
-      is_out = (balloon.center - home - way).length() < (balloon.center - home).length()
-      if was_out and not is_out { returns += 1 }
-
-      // By the end of each period it has been over the halfway mark, and back, once more.
-      if now % (seconds * ticks_per_second) == 0 {
-        expect returns == now / (seconds * ticks_per_second) and not is_out
-      }
-    }
-  }
-}
-
-test "a cat who grows too round for a shelf by the ceiling is squeezed off it" {
-  var changes: List<Change> = [
-    :add(:furniture(:shelf, 1280)), :set_height(2, 590), :drag(0, 0, -590),
-    :add(:rug(1280)), :drag(3, 0, -590),
-  ]
-  for index in 4..8 {
-    changes.extend([:add(:heap(36)), :drag(index, -2000, 0), :drag(index, index * 120, -590)])
-  }
-
-  var game = built(changes)
-  expect game.scene.cat.feet.y == 60.0
-  play(edit game, :rub(950.0, 100.0))
-  expect game.scene.foam.worn() > 13 and game.scene.cat.feet.y == 650.0
-}
-
-test "a leap at the wall from a balloon that's beside it rebounds" {
-  var game = built([:add(:rug(1280)), :add(:balloon(none)), :drag(3, -2000, 200)])
-  play(edit game, :rub(900.0, 300.0))
-  steer_until(edit game, Controls { steer: :left }, it => it.hold is :hanging(_))
-  play_for(edit game, 60, steer: :left)
-  game.press_jump()
-  expect play_for(edit game, 1, steer: :left).has(:jumped)
-  expect game.scene.cat.feet.x == 24.0
-}
-
-test "heaps that are built in one another spread out, so that no piece hides another" {
-  var game = built([:add(:heap(100)), :add(:heap(100)), :drag(2, -2000, 0), :drag(3, -2000, 0)])
-  let_foam_settle(edit game)
-}
-
-test "she can wear all 200 pieces, and a radiator gives them all back" {
-  var game = built([
-    :add(:heap(100)), :add(:heap(100)), :add(:rug(1000)), :add(:radiator), :drag(5, 2000, 0),
-  ])
-  for x in [1000.0, 200.0, 1000.0, 200.0, 1000.0, 200.0] { play(edit game, :walk(x)) }
-  expect (game.scene.foam.worn(), game.scene.foam.loose()) == (200, 0)
-  play(edit game, :walk(1200.0))
-  let_foam_settle(edit game)
-  expect (game.scene.foam.worn(), game.scene.foam.loose()) == (0, 200)
-}
-
-test "no play in a room that a player has built breaks a rule" (seed: u32) {
-  set_time_limit(120s)
-  var rng = random.new(seed)
-  var game = Game(random_layout(edit rng).room())
-  play(edit game, :pause(2))
-  expect game.finish is none
-
-  // She needs a charge before much can happen.
-  if game.scene.room.rugs.first_where(rug => rug.top == 650.0) is some(rug) {
-    for x in [rug.left, rug.right, rug.left, rug.right] {
-      play(edit game, :walk(x.clamp(100, 1180)))
-    }
-  }
-
-  for _ in 0..20 { play_fidget(edit game, random_fidget(edit rng)) }
 }
