@@ -1,5 +1,5 @@
 // One visit to a room: the player's controls, the cat's hold, and the finish.
-import ./cat { Cat, Steer }
+import ./cat { Steer }
 import ./room { Room, tick, ticks_per_second }
 import ./scene { Scene }
 
@@ -39,9 +39,9 @@ pub type Game {
   claim (@hold is :free) == (@scene.grip() < @scene.weight())
   // What she holds is the nearest balloon, whose pull that grip is.
   claim @hold is :free or @hold.balloon() == @scene.nearest_balloon()
-  // A cat who is touching a radiator has neither charge nor foam.
+  // A cat who is touching a radiator has neither charge nor foam, and that counts as a touch.
   claim if @scene.meets_radiator(@scene.foam.worn()) {
-    @scene.charge == 0 and @scene.foam.worn() == 0
+    @scene.charge == 0 and @scene.foam.worn() == 0 and @scene.touch is :touching
   }
 
 pub fn Game.new(room: Room) -> Game { Game { scene: Scene(room) } }
@@ -115,11 +115,14 @@ pub fn Game.step(edit self, controls: Controls) -> List<Event> {
   @scene.float_balloons(F64(@ticks) * tick, @hold.balloon(), steer)
   if @hold is :hanging(balloon) {
     @scene.hang(balloon, steer)
-  } else if @scene.roam(steer, has_hold: @hold is not :free) {
-    events.push(:bounced)
+  } else {
+    from_x = @scene.cat.feet.x
+    if @scene.roam(steer, has_hold: @hold is not :free) { events.push(:bounced) }
+    @scene.rub(from_x)
   }
 
-  trade_foam(edit @scene, edit events)
+  if @scene.stir_foam() { events.push(:gathered_foam) }
+  if @scene.touch_radiators() { events.push(:zapped) }
   if is_playing and @scene.is_on_wardrobe() {
     @finish = Finish { ticks: @clock, foam: @scene.foam.worn() }
 
@@ -150,20 +153,6 @@ fn jump(edit scene: Scene, edit hold: Hold, steer: Steer, now: Int) -> Bool {
   scene.push_off(balloon, steer)
   hold = :pushing_off(balloon, now)
   true
-}
-
-fn trade_foam(edit scene: Scene, edit events: List<Event>) {
-  claim identical(scene.cat, Cat { ..old scene.cat, radius: scene.cat.radius })
-  claim (scene.charge == old scene.charge and scene.foam.still_wears(old scene.foam))
-    or is_zapped(old scene, scene)
-
-  worn = scene.foam.worn()
-  scene.stir_foam()
-  if scene.foam.worn() > worn { events.push(:gathered_foam) }
-  if scene.is_at_radiator() and (scene.charge > 0 or scene.foam.worn() > 0) {
-    scene.discharge()
-    events.push(:zapped)
-  }
 }
 
 fn next_hold(hold: Hold, edit scene: Scene, now: Int, edit events: List<Event>) -> Hold {

@@ -24,14 +24,17 @@ const slipping_speed = 160.0
 // Among any number of balloons, she falls at least this share as hard as under the strongest alone.
 const least_fall = 2.0 / 3.0
 
+// A touch of a radiator, during which no rug can charge her. A zap may shrink her away from it, and
+// that alone doesn't end the touch. It lasts while a ball of her old radius would still reach one.
+pub type Touch = apart | touching | shrunk_away(old_radius: F64)
+
 pub type Scene {
   pub readonly room: Room,
   pub readonly cat: Cat,
   pub readonly charge: Charge,
   pub readonly foam: Foam,
   pub readonly balloons: List<Balloon>,
-  // How round she was at a zap, until she has run on into the radiator or out of that reach.
-  zapped_radius: F64? = none,
+  pub readonly touch: Touch,
 }
   // No piece of foam is ever lost or made.
   claim @foam.pieces.size == @room.spills.sum(spill => spill.pieces)
@@ -42,7 +45,9 @@ pub type Scene {
 
 pub fn Scene.new(room: Room) -> Scene {
   balloons = room.moorings.map(mooring => Balloon(mooring))
-  Scene { room, cat: Cat { feet: room.start }, charge: 0, foam: Foam(room.spills), balloons }
+  cat = Cat { feet: room.start }
+  touch: Touch = if room.has_radiator_at(cat.center(), cat.radius) { :touching } else { :apart }
+  Scene { room, cat, charge: 0, foam: Foam(room.spills), balloons, touch }
 }
 
 pub fn Scene.weight(self) -> Int {
@@ -133,42 +138,25 @@ pub fn Scene.jump(edit self) -> Bool { @cat.jump() }
 
 // A tick of running or flying. Returns true if she bounced.
 pub fn Scene.roam(edit self, steer: Steer, has_hold: Bool) -> Bool {
-  claim @charge >= old @charge - leak_to_air
-  claim if @charge > old @charge { @stands_on_rug() and @cat.feet.x != old @cat.feet.x }
-  claim if old @meets_radiator(@foam.worn()) { @charge <= old @charge }
   claim not @cat.has_sunk(old @cat, @room)
   claim if not has_hold and old @cat.is_coming_down() {
     @cat.feet.y >= old @cat.feet.y and (@cat.is_coming_down() or result)
   }
 
-  is_earthed = @follow_touch()
   pull = if @cat.is_on_ground { Vector {} } else { @pull_of_balloons(has_hold) }
-  from = @cat.feet.x
   @cat.steer(steer)
-  has_bounced = @cat.fall(pull, @foam.worn(), @room)
-
-  rubbed = if @is_on_rug() and not is_earthed {
-    (@cat.feet.x - from).abs() * charge_per_step
-  } else {
-    0.0
-  }
-
-  @charge = (@charge + rubbed.to_int_clamped(0, full_charge) - leak_to_air).clamp(0, full_charge)
-  has_bounced
+  @cat.fall(pull, @foam.worn(), @room)
 }
 
-// Returns true while a touch of a radiator lasts, during which no rug can charge her. A zap shrinks
-// her away from it, and that alone doesn't end the touch.
-fn Scene.follow_touch(edit self) -> Bool {
-  if @is_at_radiator() {
-    @zapped_radius = none
-    return true
-  }
+// Her charge after a tick in which she has roamed from `from_x`. A rug adds to it, and some leaks.
+pub fn Scene.rub(edit self, from_x: F64) {
+  claim @charge >= old @charge - leak_to_air
+  claim if @charge > old @charge { @stands_on_rug() and @cat.feet.x != from_x }
+  claim if @touch is not :apart { @charge <= old @charge }
 
-  radius = @zapped_radius else return false
-  is_in_reach = @room.has_radiator_at(@cat.feet - Vector(0.0, radius), radius)
-  if not is_in_reach { @zapped_radius = none }
-  is_in_reach
+  is_charging = @touch is :apart and @is_on_rug()
+  rubbed = if is_charging { (@cat.feet.x - from_x).abs() * charge_per_step } else { 0.0 }
+  @charge = (@charge + rubbed.to_int_clamped(0, full_charge) - leak_to_air).clamp(0, full_charge)
 }
 
 // The balloons' pulls add up. But once she's coming down without a hold, they can't stop her.
@@ -218,21 +206,47 @@ pub fn Scene.float_balloons(edit self, seconds: F64, held: Size?, steer: Steer) 
   }
 }
 
-pub fn Scene.stir_foam(edit self) {
+// Returns true if any piece stuck to her.
+pub fn Scene.stir_foam(edit self) -> ignorable Bool {
+  claim identical(@cat, Cat { ..old @cat, radius: @cat.radius })
+  claim @charge == old @charge and @foam.still_wears(old @foam)
+
+  worn = @foam.worn()
   fur = Fur { belly: @cat.belly(), center: @cat.center(), radius: @cat.radius, charge: @charge }
   @foam.step(fur, @room)
   @cat.radius = radius_with(@foam.worn())
+  @foam.worn() > worn
 }
 
-// Drops her charge and her foam together.
-pub fn Scene.discharge(edit self) {
-  proved require @meets_radiator(@foam.worn())
-  claim @charge == 0 and @foam.worn() == 0
+// All that radiators do in a tick, once she has moved. Returns true if one zapped her, which drops
+// her charge and her foam together.
+pub fn Scene.touch_radiators(edit self) -> Bool {
+  claim identical(@cat, Cat { ..old @cat, radius: @cat.radius })
+  claim if result {
+    (old self).meets_radiator(old @foam.worn()) and @charge == 0 and @foam.worn() == 0
+  } else {
+    @charge == old @charge and identical(@foam, old @foam)
+  }
 
+  if not @is_at_radiator() {
+    lasts = @touch is :shrunk_away(old_radius) and @would_touch_radiator(old_radius)
+    if not lasts { @touch = :apart }
+    return false
+  }
+
+  @touch = :touching
+  if @charge == 0 and @foam.worn() == 0 { return false }
+
+  old_radius = @cat.radius
   @charge = 0
-  @zapped_radius = @cat.radius
   @foam.shed(@cat.center())
   @cat.radius = radius_with(0)
+  if not @is_at_radiator() { @touch = :shrunk_away(old_radius) }
+  true
+}
+
+fn Scene.would_touch_radiator(self, radius: F64) -> Bool {
+  @room.has_radiator_at(@cat.feet - Vector(0.0, radius), radius)
 }
 
 // On the wardrobe she stops dead and her fur lies flat, so that nothing can take her off it.

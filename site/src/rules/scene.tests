@@ -15,7 +15,11 @@ fn scene_with(balloons: [Vector], charge: Charge, worn: Size = 0) -> Scene {
 }
 
 fn Scene.run(edit self, steer: Steer, ticks: Int) {
-  for _ in 0..ticks { _ = @roam(steer, has_hold: @grip() >= @weight()) }
+  for _ in 0..ticks {
+    from_x = @cat.feet.x
+    _ = @roam(steer, has_hold: @grip() >= @weight())
+    @rub(from_x)
+  }
 }
 
 test "running on a rug builds charge" {
