@@ -121,7 +121,11 @@ pub fn Foam.step(edit self, fur: Fur, room: Room) {
     } else if lift > 1.0 or velocity.y < 0.0 {
       @pieces[i] = flown(position, velocity, pull)
     } else if @pieces[i] is not :resting(_) or not heaps.supports(position, room) {
-      @pieces[i] = fallen(position, velocity, pull, edit heaps, room, is_late)
+      @pieces[i] = if is_late {
+        stacked(position, velocity, pull, edit heaps, room)
+      } else {
+        rolled(position, velocity, pull, edit heaps, room)
+      }
     }
   }
 }
@@ -162,33 +166,50 @@ fn flown(position: Vector, velocity: Vector, pull: Vector) -> Piece {
   :flying(kept_in_room(position + next * tick, piece_radius), next)
 }
 
-fn fallen(
+// A tick of falling, for a piece that may roll down a heap or along the ceiling to find its place.
+fn rolled(
   position: Vector,
   velocity: Vector,
   pull: Vector,
   edit heaps: Heaps,
   room: Room,
-  is_late: Bool,
 ) -> Piece {
   claim is_accounted_for(result)
 
   match heaps.footing(position, room) {
     :air => flown(position, velocity, pull)
-    :buried if is_late =>
-      flown(Vector(position.x, cell_middle(position).y - cell_size), Vector {}, Vector {})
     :buried => {
       // Another piece got here first, so this one backs up the way that it came. If it went
       // straight up, pieces that roll together would leapfrog each other across the floor.
       back = Vector(velocity.x.sign(), 1.0) * cell_size
       flown(position - back, Vector(velocity.x, 0.0), Vector {})
     }
-    :slope(direction) if not is_late =>
-      flown(position, Vector(direction * rolling_speed, 0.0), Vector {})
-    :squeezed(direction) if not is_late =>
+    :slope(direction) => flown(position, Vector(direction * rolling_speed, 0.0), Vector {})
+    :squeezed(direction) =>
       flown(Vector(position.x, piece_radius), Vector(direction * squeezed_speed, 0.0), Vector {})
-    :firm | :slope(_) | :squeezed(_) => {
-      heaps.fill(position)
-      :resting(kept_in_room(Vector(position.x, cell_middle(position).y), piece_radius))
-    }
+    :firm => laid_to_rest(position, edit heaps)
   }
+}
+
+// The same, once the time for jostling is over. It stops where it lands, or goes straight up to the
+// top of its pile.
+fn stacked(
+  position: Vector,
+  velocity: Vector,
+  pull: Vector,
+  edit heaps: Heaps,
+  room: Room,
+) -> Piece {
+  claim is_accounted_for(result)
+
+  match heaps.footing(position, room) {
+    :air => flown(position, velocity, pull)
+    :buried => flown(Vector(position.x, cell_middle(position).y - cell_size), Vector {}, Vector {})
+    :firm | :slope(_) | :squeezed(_) => laid_to_rest(position, edit heaps)
+  }
+}
+
+fn laid_to_rest(position: Vector, edit heaps: Heaps) -> Piece {
+  heaps.fill(position)
+  :resting(kept_in_room(Vector(position.x, cell_middle(position).y), piece_radius))
 }

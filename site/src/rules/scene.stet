@@ -173,8 +173,17 @@ fn Scene.pull_of_balloons(self, has_hold: Bool) -> Vector {
   per_gram = gravity / F64(@weight())
   pull = force * per_gram
   if has_hold or @cat.velocity.y < 0.0 { return pull }
-  unborne = (gravity - strongest * per_gram).max_ignoring_nan(0.0)
-  Vector(pull.x, pull.y.max_ignoring_nan(unborne * least_fall - gravity))
+  Vector(pull.x, limited_lift(pull.y, strongest * per_gram))
+}
+
+// Limits the upward part of a pull, which is negative, so that enough of gravity is left over to
+// keep her falling. `strongest` is the pull of the strongest balloon by itself. `max` would pass
+// on a NaN, and then no proof could say that she falls.
+fn limited_lift(pull_y: F64, strongest: F64) -> F64 {
+  // This is nothing if that balloon has just come near enough to bear her whole weight.
+  fall_under_strongest = (gravity - strongest).max_ignoring_nan(0.0)
+  slowest_fall = fall_under_strongest * least_fall
+  pull_y.max_ignoring_nan(slowest_fall - gravity)
 }
 
 // A tick of hanging from a balloon, which takes up some of whatever speed she loses.
