@@ -6,8 +6,8 @@ import ./art/pen { keep_painted }
 import ./dragging
 import ./editing { Part }
 import ./rules/layout { Layout }
-import ./rules/room { room_height, room_width }
-import ./rules/thing { Bounds, Thing, floor }
+import ./rules/room { room_height, room_width, whole_floor_y }
+import ./rules/thing { Bounds, Thing }
 import ./words { name_in }
 
 pub fn name_of(layout: Layout, part: Part) -> Text {
@@ -25,9 +25,9 @@ fn outline_of(layout: Layout, part: Part) -> Bounds {
       (x, y) = (thing.x + (way?.across else 0), thing.y + (way?.down else 0))
       Thing { shape: :balloon(none), x, y }.bounds()
     }
-    :rug(_) => Bounds { ..bounds, bottom: thing.y + if thing.y == floor { 35 } else { 15 } }
-    :furniture(:shelf, _) => Bounds { ..bounds, bottom: min(thing.y + 45, floor) }
-    :furniture(_, _) | :wardrobe(_) => Bounds { ..bounds, bottom: floor }
+    :rug(_) => Bounds { ..bounds, bottom: thing.y + if thing.y == whole_floor_y { 35 } else { 15 } }
+    :furniture(:shelf, _) => Bounds { ..bounds, bottom: min(thing.y + 45, whole_floor_y) }
+    :furniture(_, _) | :wardrobe(_) => Bounds { ..bounds, bottom: whole_floor_y }
     :cat | :radiator | :heap(_) => bounds
   }
 }

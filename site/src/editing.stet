@@ -6,7 +6,7 @@ import ./rules/edits { Direction, Edits }
 import ./rules/layout { Layout }
 import ./rules/own_room { Name, OwnRoom }
 import ./rules/thing { Shape }
-import ./words { reason_for }
+import ./words { reason_for, reason_for_bad_name }
 
 // What can be picked up: a thing, or the second place of a balloon that drifts.
 pub data Part { index: Size, is_second_place: Bool = false }
@@ -88,7 +88,7 @@ pub fn make(change: Change) -> ignorable Bool {
 
 pub fn rename(text: Str) {
   name = Name.of(text) else {
-    @reason = "A name has 1 to 30 characters."
+    @reason = reason_for_bad_name
     return
   }
 

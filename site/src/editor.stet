@@ -8,7 +8,7 @@ import ./editing
 import ./inspector { Inspector }
 import ./own_rooms
 import ./room_picker { best_text }
-import ./rules/layout { most_foam }
+import ./rules/layout { foam_limit }
 import ./rules/own_room { OwnRoom }
 import ./rules/thing { Shape, grid }
 import ./sharing { share }
@@ -91,7 +91,7 @@ pub view Editor(room: OwnRoom) {
         <span id="best">
           if room.best is some(best) { {best_text(best)} } else { "Not won yet" }
         </span>
-        <span id="foam">"Foam {@foam} of {most_foam}"</span>
+        <span id="foam">"Foam {@foam} of {foam_limit}"</span>
         <span id="saved" role="status" class.refused={own_rooms.has_failed}>
           if own_rooms.has_failed { "Couldn't be saved" } else { "Saved" }
         </span>
@@ -102,7 +102,7 @@ pub view Editor(room: OwnRoom) {
         <Add shape={:rug(300)} icon={icons.rectangle_horizontal}/>
         <Add shape={:balloon(none)} icon={icons.balloon}/>
         // A new heap is smaller if that's all the foam that's left.
-        <Add shape={:heap((most_foam - @foam).clamp(1, 9))} icon={icons.popcorn}/>
+        <Add shape={:heap((foam_limit - @foam).clamp(1, 9))} icon={icons.popcorn}/>
         <Add shape={:radiator} icon={icons.heater}/>
         <Add shape={:furniture(:boxes, 120)} icon={icons.package}/>
         <Add shape={:furniture(:dresser, 160)} icon={icons.rows_3}/>

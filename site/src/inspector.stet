@@ -3,7 +3,8 @@ import icons { Icon }
 import ./board { name_of }
 import ./editing { Part }
 import ./rules/layout { Layout }
-import ./rules/thing { Drift, Shape, Thing, floor, grid, right_wall }
+import ./rules/room { whole_floor_y, whole_room_width }
+import ./rules/thing { Drift, Shape, Thing, grid }
 
 pub view Inspector(layout: Layout) {
   live position = editing.parts.find_where(part => part == editing.selected) else -1
@@ -50,7 +51,7 @@ view Nudge(way: Str, icon: icons.Drawing, ...button) {
 
 // A first drift goes toward the middle of the room.
 fn first_drift(balloon: Thing) -> Drift {
-  Drift { across: if balloon.x <= right_wall / 2 { 200 } else { -200 }, down: 0, seconds: 6 }
+  Drift { across: if balloon.x <= whole_room_width / 2 { 200 } else { -200 }, down: 0, seconds: 6 }
 }
 
 view Settings(index: Size, thing: Thing) {
@@ -66,7 +67,7 @@ view Settings(index: Size, thing: Thing) {
     :rug(width) => <Amount label="Width" amount={width} step={grid} on.set={reshape(:rug(value))}/>
     :heap(pieces) => <Amount label="Pieces" amount={pieces} on.set={reshape(:heap(value))}/>
     :wardrobe(width) => <button
-      on.click={editing.make(:drag(index, right_wall - width - 2 * thing.x, 0))}
+      on.click={editing.make(:drag(index, whole_room_width - width - 2 * thing.x, 0))}
     >
       <Icon name={icons.arrow_left_right}/>"To the other wall"
     </button>
@@ -93,7 +94,7 @@ view Settings(index: Size, thing: Thing) {
   if thing.kind() is :furniture | :wardrobe {
     <Amount
       label="Height"
-      amount={floor - thing.y}
+      amount={whole_floor_y - thing.y}
       step={grid}
       on.set={editing.make(:set_height(index, value))}
     />

@@ -1,5 +1,9 @@
 // What the editor calls things, and the reasons that it gives.
-import ./rules/layout { Layout, Refusal, highest_wardrobe, lowest_wardrobe, most_foam, widest_gap }
+import ./rules/layout {
+  Layout, Refusal, foam_limit, furthest_from_wall, highest_wardrobe, lowest_wardrobe,
+  quickest_drift, slowest_drift,
+}
+import ./rules/own_room { longest_name }
 import ./rules/thing { Shape, grid }
 
 pub fn noun_for(shape: Shape) -> Text {
@@ -28,7 +32,7 @@ pub fn name_in(layout: Layout, index: Size) -> Text {
 pub fn reason_for(refusal: Refusal) -> Text {
   match refusal {
     :too_many(kind) => "A room can have at most {kind.most} {kind.plural}."
-    :too_much_foam => "A room can have at most {most_foam} pieces of foam."
+    :too_much_foam => "A room can have at most {foam_limit} pieces of foam."
     :empty_heap => "A heap has at least one piece."
     :too_small => "Nothing can be smaller than {grid}."
     :outside => "Everything has to stay wholly inside the room."
@@ -36,9 +40,11 @@ pub fn reason_for(refusal: Refusal) -> Text {
     :unsupported => "That has to stand on the floor, or wholly on one piece of furniture."
     :needed(kind) => "The {kind.name} can be moved, but not removed."
     :wardrobe_size => "The wardrobe is {lowest_wardrobe} to {highest_wardrobe} high."
-    :wardrobe_place => "The wardrobe stands within {widest_gap} of a side wall."
+    :wardrobe_place => "The wardrobe stands within {furthest_from_wall} of a side wall."
     :on_wardrobe => "Nothing can start on the wardrobe."
-    :drift_time => "A drift takes 2 to 20 seconds."
+    :drift_time => "A drift takes {quickest_drift} to {slowest_drift} seconds."
     :nothing_above => "There's no furniture above that can hold all of it."
   }
 }
+
+pub const reason_for_bad_name: Text = "A name has 1 to {longest_name} characters."

@@ -1,8 +1,10 @@
 // The changes that a player can make to a layout. Each only proposes, and the limits decide.
 import ./layout {
-  Layout, Refusal, highest_wardrobe, lowest_wardrobe, refusal_of, refusal_of_shape, widest_gap,
+  Layout, Refusal, furthest_from_wall, highest_wardrobe, lowest_wardrobe, refusal_of,
+  refusal_of_shape,
 }
-import ./thing { Bounds, Drift, Shape, Thing, floor, grid, right_wall }
+import ./room { whole_floor_y, whole_room_width }
+import ./thing { Bounds, Drift, Shape, Thing, grid }
 
 // A drag goes as near as it can to where it's aimed. A nudge is a key's step, which has to get
 // somewhere, so it hops to the next place that's allowed.
@@ -28,7 +30,7 @@ pub fn changed(layout: Layout, change: Change) -> Layout {
     :stretch(index, across) => stretch(edit things, index, across)
     :reshape(index, shape) => reshape(edit things, index, shape)
     :set_height(index, height) =>
-      move_with_riders(edit things, index, 0, floor - height - things[index].y)
+      move_with_riders(edit things, index, 0, whole_floor_y - height - things[index].y)
   }
 
   if refusal_of(things) is some(refusal) { fail refusal }
@@ -42,21 +44,22 @@ fn add(edit things: List<Thing>, shape: Shape) {
     :balloon(_) => 350
     :furniture(:shelf | :cat_tree, _) => 450
     :furniture(_, _) => 550
-    else => floor
+    else => whole_floor_y
   }
 
-  places = List.filled_by(right_wall / grid, step => inside(Thing { shape, x: step * grid, y }))
+  places =
+    List.filled_by(whole_room_width / grid, step => inside(Thing { shape, x: step * grid, y }))
   best = places.min_by(place => {
     bounds = place.bounds()
     crowd = things.count(other => covered_by(other).overlaps(covered_by(place)))
-    (things.has(place), crowd, (bounds.left + bounds.right - right_wall).abs())
+    (things.has(place), crowd, (bounds.left + bounds.right - whole_room_width).abs())
   })
 
   things.push(best else panic("a room has some width"))
 }
 
 fn covered_by(thing: Thing) -> Bounds {
-  bottom = if thing.kind() == :balloon { thing.bounds().bottom } else { floor + grid }
+  bottom = if thing.kind() == :balloon { thing.bounds().bottom } else { whole_floor_y + grid }
   Bounds { ..thing.bounds(), bottom }
 }
 
@@ -105,7 +108,7 @@ fn nudge(edit things: List<Thing>, index: Size, across: Int, down: Int) {
   if things[index] != thing { return }
   :wardrobe(width) = thing.shape else fail Refusal.outside
   if down != 0 { fail Refusal.wardrobe_size }
-  opposite = right_wall - width - thing.x
+  opposite = whole_room_width - width - thing.x
   if (opposite - thing.x) * across < 0 { fail Refusal.outside }
   things[index].x = opposite
 }
@@ -125,7 +128,7 @@ fn move_drift(edit things: List<Thing>, index: Size, across: Int, down: Int) {
 // Drags its right edge, which stops at the wall.
 fn stretch(edit things: List<Thing>, index: Size, across: Int) {
   Bounds { left, right, .. } = things[index].bounds()
-  width = (right + across).clamp(left + grid, right_wall) - left
+  width = (right + across).clamp(left + grid, whole_room_width) - left
   shape: Shape = match things[index].shape {
     :furniture(kind, _) => :furniture(kind, width)
     :rug(_) => :rug(width)
@@ -172,21 +175,21 @@ fn slid_between(thing: Thing, left: Int, right: Int) -> Thing {
 // The nearest place that's wholly inside the room.
 fn inside(thing: Thing) -> Thing {
   bounds = thing.bounds()
-  y = thing.y + max(-bounds.top, 0) - max(bounds.bottom - floor, 0)
-  slid_between(Thing { ..thing, y }, 0, right_wall)
+  y = thing.y + max(-bounds.top, 0) - max(bounds.bottom - whole_floor_y, 0)
+  slid_between(Thing { ..thing, y }, 0, whole_room_width)
 }
 
 fn by_a_wall(wardrobe: Thing) -> Thing {
   Bounds { left, right, .. } = wardrobe.bounds()
-  strip = right - left + widest_gap
-  wall = if left + right < right_wall { 0 } else { right_wall - strip }
-  y = wardrobe.y.clamp(floor - highest_wardrobe, floor - lowest_wardrobe)
+  strip = right - left + furthest_from_wall
+  wall = if left + right < whole_room_width { 0 } else { whole_room_width - strip }
+  y = wardrobe.y.clamp(whole_floor_y - highest_wardrobe, whole_floor_y - lowest_wardrobe)
   slid_between(Thing { ..wardrobe, y }, wall, wall + strip)
 }
 
 // Each place where it could stand without moving sideways. What it's on comes first, to win a tie.
 fn perches(thing: Thing, things: [Thing]) -> List<Thing> {
-  var found: List<Thing> = [Thing { ..thing, y: floor, on: none }]
+  var found: List<Thing> = [Thing { ..thing, y: whole_floor_y, on: none }]
   for index, piece in things {
     perch = Thing { ..thing, y: piece.y, on: index }
     if piece.spans(thing) and perch.bounds().top >= 0 { found.push(perch) }

@@ -1,15 +1,19 @@
 // A room as a player has built it. No layout can break a limit, wherever it was read from.
 import ./house { Level }
-import ./room { Furniture, Ledge, Mooring, Radiator, Room, Spill }
-import ./thing { Drift, Kind, Shape, Thing, floor, grid, right_wall }
+import ./room { Furniture, Ledge, Mooring, Radiator, Room, Spill, whole_floor_y, whole_room_width }
+import ./thing { Drift, Kind, Shape, Thing, grid }
 import ./vector { Vector }
 
-pub const most_foam = 200
+pub const foam_limit = 200
 
-// The wardrobe is at most this far from a side wall.
-pub const widest_gap = 50
+// The limits on where the wardrobe stands, and on its height.
+pub const furthest_from_wall = 50
 pub const lowest_wardrobe = 200
 pub const highest_wardrobe = 480
+
+// These are the seconds that a balloon may take to go to its second place and back.
+pub const quickest_drift = 2
+pub const slowest_drift = 20
 
 pub type Refusal =
   | too_many(Kind)
@@ -52,7 +56,7 @@ pub fn refusal_of(things: [Thing]) -> Refusal? {
     if refusal_alone(thing) is some(refusal) { return refusal }
   }
 
-  if things.sum(thing => thing.pieces()) > most_foam { return :too_much_foam }
+  if things.sum(thing => thing.pieces()) > foam_limit { return :too_much_foam }
   if things.any(thing => things.any(other => is_on_wardrobe(thing, other))) { return :on_wardrobe }
   if not things.all(thing => is_supported(thing, things)) { return :unsupported }
   none
@@ -61,22 +65,22 @@ pub fn refusal_of(things: [Thing]) -> Refusal? {
 fn refusal_alone(thing: Thing) -> Refusal? {
   if refusal_of_shape(thing.shape) is some(refusal) { return refusal }
   if thing.kind() == :wardrobe
-      and not (floor - highest_wardrobe <= thing.y <= floor - lowest_wardrobe) {
+      and not (whole_floor_y - highest_wardrobe <= thing.y <= whole_floor_y - lowest_wardrobe) {
     return :wardrobe_size
   }
 
-  if thing.kind() == :furniture and thing.y >= floor { return :too_small }
+  if thing.kind() == :furniture and thing.y >= whole_floor_y { return :too_small }
 
   // A link can hold any number, so the place is checked before anything is added to it.
-  if not (0 <= thing.x <= right_wall and 0 <= thing.y <= floor) { return :outside }
+  if not (0 <= thing.x <= whole_room_width and 0 <= thing.y <= whole_floor_y) { return :outside }
   bounds = thing.bounds()
   if not bounds.is_in_room() { return :outside }
   if [bounds.left, bounds.right, bounds.top, bounds.bottom].any(edge => edge % grid != 0) {
     return :off_grid
   }
 
-  gap = min(bounds.left, right_wall - bounds.right)
-  if thing.kind() == :wardrobe and gap > widest_gap { :wardrobe_place } else { none }
+  gap = min(bounds.left, whole_room_width - bounds.right)
+  if thing.kind() == :wardrobe and gap > furthest_from_wall { :wardrobe_place } else { none }
 }
 
 pub fn refusal_of_shape(shape: Shape) -> Refusal? {
@@ -84,19 +88,19 @@ pub fn refusal_of_shape(shape: Shape) -> Refusal? {
     // The house has wardrobes of these two widths, and a player can't change that.
     :wardrobe(width) if width != 210 and width != 220 => :wardrobe_size
     :furniture(_, width) | :rug(width) if width < grid => :too_small
-    :furniture(_, width) | :rug(width) if width > right_wall => :outside
-    :balloon(some(drift)) if not (2 <= drift.seconds <= 20) => :drift_time
-    :balloon(some(drift)) if not (-right_wall <= drift.across <= right_wall) => :outside
-    :balloon(some(drift)) if not (-floor <= drift.down <= floor) => :outside
+    :furniture(_, width) | :rug(width) if width > whole_room_width => :outside
+    :balloon(some(drift)) if not (quickest_drift <= drift.seconds <= slowest_drift) => :drift_time
+    :balloon(some(drift)) if not (-whole_room_width <= drift.across <= whole_room_width) => :outside
+    :balloon(some(drift)) if not (-whole_floor_y <= drift.down <= whole_floor_y) => :outside
     :heap(pieces) if pieces < 1 => :empty_heap
-    :heap(pieces) if pieces > most_foam => :too_much_foam
+    :heap(pieces) if pieces > foam_limit => :too_much_foam
     else => none
   }
 }
 
 fn is_supported(thing: Thing, things: [Thing]) -> Bool {
   if not thing.kind().stands { return thing.on is none }
-  index = thing.on else return thing.y == floor
+  index = thing.on else return thing.y == whole_floor_y
   things.get(index) is some(piece) and piece.spans(thing) and piece.y == thing.y
 }
 
@@ -111,7 +115,7 @@ fn is_on_wardrobe(thing: Thing, wardrobe: Thing) -> Bool {
 
 pub fn Layout.empty() -> Layout {
   things: List<Thing> = [
-    Thing { shape: :cat, x: 200, y: floor },
+    Thing { shape: :cat, x: 200, y: whole_floor_y },
     Thing { shape: :wardrobe(220), x: 1030, y: 350 },
   ]
   Layout { paper: :nursery, things }

@@ -20,6 +20,13 @@ test "a heap's bounds are just those of its pieces" {
   }
 }
 
+// Saved rooms and links were judged by these sizes, so a larger one could make them unreadable.
+test "the cat, a radiator and a balloon take up the space that they always have" {
+  spaces = [Shape.cat, :radiator, :balloon(none)].map(shape => Thing { shape, x: 0, y: 0 }.bounds())
+  expect spaces.map(it => (it.left, it.right, it.top, it.bottom))
+    == [(-30, 30, -60, 0), (-40, 40, -80, 0), (-40, 40, -50, 50)]
+}
+
 const the_cat = Thing { shape: :cat, x: 200, y: 650 }
 const a_shelf = Thing { shape: :furniture(:shelf, 400), x: 800, y: 350 }
 

@@ -1,9 +1,12 @@
 // The parts of a room that never move, and the units that everything else is measured in.
 import ./vector { Vector, is_modest, nearer_on_both_axes, squared_distance }
 
-pub const room_width = 1280.0
+// A room is built in whole units, and played in fractions of them.
+pub const whole_room_width = 1280
+pub const whole_floor_y = 650
+pub const room_width = F64(whole_room_width)
+pub const floor_y = F64(whole_floor_y)
 pub const room_height = 720.0
-pub const floor_y = 650.0
 
 // Time moves in fixed ticks, so a jump is the same on every screen.
 pub const ticks_per_second = 120

@@ -1,9 +1,21 @@
 // One of the things that a player builds a room from. Places and sizes are in whole units.
-import ./room { FurnitureKind }
+import ./balloon { balloon_radius }
+import ./cat { clean_radius }
+import ./room { FurnitureKind, radiator_height, radiator_width, whole_floor_y, whole_room_width }
 
 pub const grid = 10
-pub const right_wall = 1280
-pub const floor = 650
+
+// The space that a thing takes up is its size in play, out to the next line of the grid.
+const cat_half_width = out_to_grid(clean_radius)
+const radiator_half_width = out_to_grid(radiator_width / 2.0)
+const radiator_full_height = out_to_grid(radiator_height)
+const balloon_half_width = out_to_grid(balloon_radius)
+
+// Her ears and a balloon's knot take a line more.
+const cat_height = out_to_grid(2.0 * clean_radius) + grid
+const balloon_half_height = balloon_half_width + grid
+
+fn out_to_grid(units: F64) -> Int { (units / F64(grid)).ceil().to_int_clamped() * grid }
 
 // How far off a balloon's second place is, and how long it takes to go there and back.
 pub data Drift { across: Int, down: Int, seconds: Int }
@@ -50,19 +62,20 @@ pub fn Thing.pieces(self) -> Int {
 
 pub data Bounds { left: Int, right: Int, top: Int, bottom: Int }
 
-// The space that it takes up, out to the nearest lines of the grid. A balloon's includes its drift.
+// The space that it takes up. A balloon's includes its drift.
 pub fn Thing.bounds(self) -> Bounds {
   (left, right, above, below) = match @shape {
-    :cat => (30, 30, 60, 0)
+    :cat => (cat_half_width, cat_half_width, cat_height, 0)
     :wardrobe(width) | :furniture(_, width) => (0, width, 0, grid)
     :rug(width) => (0, width, 0, 0)
-    :radiator => (40, 40, 80, 0)
-    :balloon(none) => (40, 40, 50, 50)
+    :radiator => (radiator_half_width, radiator_half_width, radiator_full_height, 0)
+    :balloon(none) =>
+      (balloon_half_width, balloon_half_width, balloon_half_height, balloon_half_height)
     :balloon(some(drift)) => (
-      40 - min(drift.across, 0),
-      40 + max(drift.across, 0),
-      50 - min(drift.down, 0),
-      50 + max(drift.down, 0),
+      balloon_half_width - min(drift.across, 0),
+      balloon_half_width + max(drift.across, 0),
+      balloon_half_height - min(drift.down, 0),
+      balloon_half_height + max(drift.down, 0),
     )
     :heap(pieces) => {
       // Each layer of a heap is laid from the left, so the last may not reach over the top.
@@ -77,7 +90,7 @@ pub fn Thing.bounds(self) -> Bounds {
 }
 
 pub fn Bounds.is_in_room(self) -> Bool {
-  0 <= @left and @right <= right_wall and 0 <= @top and @bottom <= floor
+  0 <= @left and @right <= whole_room_width and 0 <= @top and @bottom <= whole_floor_y
 }
 
 pub fn Bounds.overlaps(self, other: Bounds) -> Bool {
