@@ -7,7 +7,7 @@ import ./advice { Advice, Help }
 import ./commands { Toolbar }
 import ./editing
 import ./editor { Editor, editor_key_down, undo_key_down }
-import ./gauges { Gauges, clock_text }
+import ./gauges { Gauges }
 import ./input { button_for }
 import ./play
 import ./room_buttons { RoomButtons }
@@ -15,6 +15,7 @@ import ./room_picker { RoomPicker }
 import ./sharing { ShareDialog }
 import ./stage { Stage }
 import ./touch_pad { TouchPad }
+import ./words { clock_text }
 
 var listener = shortcuts.Listener()
 

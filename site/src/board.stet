@@ -4,16 +4,12 @@ import ./art/balloons { draw_drifts }
 import ./art/frame { draw_still }
 import ./art/pen { keep_painted }
 import ./dragging
-import ./editing { Part }
+import ./editing
 import ./rules/layout { Layout }
+import ./rules/part { Part }
 import ./rules/room { room_height, room_width, whole_floor_y }
 import ./rules/thing { Bounds, Thing }
-import ./words { name_in }
-
-pub fn name_of(layout: Layout, part: Part) -> Text {
-  name = name_in(layout, part.index)
-  if part.is_second_place { "{name}'s second place" } else { name }
-}
+import ./words { name_of }
 
 // Where a part is seen.
 fn outline_of(layout: Layout, part: Part) -> Bounds {

@@ -1,12 +1,11 @@
 // The cards that lie over the room when play has stopped.
 import ./commands
-import ./gauges { clock_text }
 import ./play
 import ./room_buttons { RoomButtons }
-import ./room_picker { best_text }
 import ./rules/game { Finish }
 import ./rules/records { beats }
 import ./rules/room { room_width }
+import ./words { best_text, clock_text }
 
 pub view Cards() {
   if play.is_paused {

@@ -1,7 +1,8 @@
 // A drag in the editor. It only shows what would happen until it's let go, so it's one change.
-import ./editing { Part }
+import ./editing
 import ./rules/changes { Change }
 import ./rules/layout { Layout }
+import ./rules/part { Part }
 import ./rules/room { room_width }
 import ./rules/thing { grid }
 import ./rules/vector { Vector }

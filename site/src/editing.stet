@@ -5,11 +5,9 @@ import ./rules/changes { Change, changed }
 import ./rules/edits { Direction, Edits }
 import ./rules/layout { Layout }
 import ./rules/own_room { Name, OwnRoom }
+import ./rules/part { Part, parts_of }
 import ./rules/thing { Shape }
 import ./words { reason_for, reason_for_bad_name }
-
-// What can be picked up: a thing, or the second place of a balloon that drifts.
-pub data Part { index: Size, is_second_place: Bool = false }
 
 var id: Text? = none
 var choice: Part? = none
@@ -27,16 +25,6 @@ pub live selected = @parts.first_where(part => part == @choice)
 live open_edits = if @id is some(open_id) { @edits.get(open_id) } else { none }
 pub live can_undo = @room is some(current) and @open_edits?.can_undo(current) == true
 pub live can_redo = @room is some(current) and @open_edits?.can_redo(current) == true
-
-fn parts_of(layout: Layout) -> List<Part> {
-  var found = List<Part>()
-  for index, thing in layout.things {
-    found.push(Part { index })
-    if thing.shape is :balloon(some(_)) { found.push(Part { index, is_second_place: true }) }
-  }
-
-  found
-}
 
 pub fn open(room_id: Str) {
   play.step_away()

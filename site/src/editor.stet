@@ -7,13 +7,12 @@ import ./dragging
 import ./editing
 import ./inspector { Inspector }
 import ./own_rooms
-import ./room_picker { best_text }
 import ./rules/layout { foam_limit }
 import ./rules/own_room { OwnRoom }
 import ./rules/thing { Shape, grid }
 import ./sharing { share }
 import ./typing
-import ./words { noun_for }
+import ./words { best_text, not_won, noun_for }
 
 // The arrows and Delete work wherever the focus is, so a thing can be moved as soon as it's added.
 pub fn editor_key_down(event: KeyEvent) {
@@ -89,7 +88,7 @@ pub view Editor(room: OwnRoom) {
       </p>
       <p class="facts">
         <span id="best">
-          if room.best is some(best) { {best_text(best)} } else { "Not won yet" }
+          if room.best is some(best) { {best_text(best)} } else { {not_won} }
         </span>
         <span id="foam">"Foam {@foam} of {foam_limit}"</span>
         <span id="saved" role="status" class.refused={own_rooms.has_failed}>

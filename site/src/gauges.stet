@@ -2,12 +2,7 @@
 import ./play
 import ./rules/attraction { full_charge }
 import ./rules/readings { grip_reading, weight_reading }
-import ./rules/records { whole_tenths }
-
-pub fn clock_text(ticks: Size) -> Text {
-  tenths = whole_tenths(ticks)
-  "{tenths / 10}.{tenths % 10} s"
-}
+import ./words { clock_text }
 
 fn kilograms_text(tenths: Int) -> Text { "{tenths / 10}.{tenths % 10} kg" }
 

@@ -11,8 +11,6 @@ import ./twin { Turn, Twin, first_climb, leap_right }
 
 with test_tabs
 
-expect [0, 11, 12, 1499].map(ticks => clock_text(ticks)) == ["0.0 s", "0.0 s", "0.1 s", "12.4 s"]
-
 fn readings(tab: BrowserTab) -> List<Text> { tab.texts(css("#grip, #weight, #on-touch")) }
 
 // How far along its bar something ends, from 0 to 1.

@@ -1,10 +1,11 @@
 // The controls for what's selected in the editor.
 import icons { Icon }
-import ./board { name_of }
-import ./editing { Part }
+import ./editing
 import ./rules/layout { Layout }
+import ./rules/part { Part }
 import ./rules/room { whole_floor_y, whole_room_width }
 import ./rules/thing { Drift, Shape, Thing, grid }
+import ./words { name_of }
 
 pub view Inspector(layout: Layout) {
   live position = editing.parts.find_where(part => part == editing.selected) else -1

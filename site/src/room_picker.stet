@@ -5,7 +5,6 @@ import widgets/dialog
 import ./art/frame { draw_still }
 import ./art/pen { keep_painted }
 import ./editing
-import ./gauges { clock_text }
 import ./own_rooms
 import ./play { Place }
 import ./rules/house { Level }
@@ -14,10 +13,7 @@ import ./rules/own_room { OwnRoom }
 import ./rules/records { Best }
 import ./saved
 import ./sharing { share }
-
-pub fn best_text(best: Best) -> Text {
-  "Fastest {clock_text(best.fewest_ticks)} · Roundest {best.most_foam.with_noun("piece")}"
-}
+import ./words { best_text, not_won }
 
 action ask_to_delete(id: Text, name: Text) {
   skip if running
@@ -92,7 +88,7 @@ pub view RoomPicker(on.close) {
           place={:own(id, room.layout)}
           title={room.name}
           best={room.best}
-          idea="Not won yet"
+          idea={not_won}
           on.enter={enter(:own(id, room.layout))}
         >
           <Action label="Edit" name={room.name} icon={icons.pencil} on.click={open_editor(id)}/>

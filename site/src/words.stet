@@ -1,10 +1,24 @@
-// What the editor calls things, and the reasons that it gives.
+// The phrases that views share: times and records, what the editor calls things, and its reasons.
 import ./rules/layout {
   Layout, Refusal, foam_limit, furthest_from_wall, highest_wardrobe, lowest_wardrobe,
   quickest_drift, slowest_drift,
 }
 import ./rules/own_room { longest_name }
+import ./rules/part { Part }
+import ./rules/records { Best, whole_tenths }
 import ./rules/thing { Shape, grid }
+
+pub fn clock_text(ticks: Size) -> Text {
+  tenths = whole_tenths(ticks)
+  "{tenths / 10}.{tenths % 10} s"
+}
+
+pub fn best_text(best: Best) -> Text {
+  "Fastest {clock_text(best.fewest_ticks)} · Roundest {best.most_foam.with_noun("piece")}"
+}
+
+// This stands in for the records of a player's room that has none.
+pub const not_won: Text = "Not won yet"
 
 pub fn noun_for(shape: Shape) -> Text {
   match shape {
@@ -21,8 +35,13 @@ pub fn noun_for(shape: Shape) -> Text {
   }
 }
 
+pub fn name_of(layout: Layout, part: Part) -> Text {
+  name = name_in(layout, part.index)
+  if part.is_second_place { "{name}'s second place" } else { name }
+}
+
 // Such as "Rug 2".
-pub fn name_in(layout: Layout, index: Size) -> Text {
+fn name_in(layout: Layout, index: Size) -> Text {
   thing = layout.things[index]
   noun = noun_for(thing.shape)
   if thing.kind().most == 1 { return noun }
