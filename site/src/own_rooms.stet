@@ -39,9 +39,7 @@ pub fn replace(id: Str, room: OwnRoom) {
 pub fn delete(id: Str) { @store.remove(id) }
 
 pub fn add_finish(id: Str, played: Layout, finish: Finish) -> NewRecords {
-  room = @all.get(id) else return NewRecords {}
-  if room.layout != played { return NewRecords {} }
-  news = NewRecords(finish, room.best)
-  @store.change(id, it => it.add_finish(played, finish))
+  var news = NewRecords {}
+  @store.change(id, it => news = it.add_finish(played, finish))
   news
 }

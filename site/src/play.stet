@@ -128,8 +128,7 @@ fn respond_to(event: Event) {
 }
 
 fn add_guest_finish(take room: OwnRoom, finish: Finish) -> NewRecords {
-  records_set = NewRecords(finish, room.best)
-  room.add_finish(copy room.layout, finish)
+  records_set = room.add_finish(copy room.layout, finish)
   @place = :guest(room)
   records_set
 }

@@ -13,9 +13,5 @@ pub live is_muted = @muted_slot.value
 pub fn toggle_sound() { @muted_slot.set(not @is_muted) }
 
 pub fn add_finish(level: Level, finish: Finish) -> NewRecords {
-  @records_slot.change(it => {
-    news = NewRecords(finish, it.best(level))
-    it.add(level, finish)
-    news
-  })
+  @records_slot.change(it => it.add(level, finish))
 }

@@ -2,7 +2,7 @@
 import json { Json }
 import ./game { Finish }
 import ./layout { Layout }
-import ./records { Best, better_of }
+import ./records { Best, NewRecords, after_win, better_of }
 
 pub const most_rooms = 30
 pub const longest_name = 30
@@ -38,7 +38,7 @@ pub fn OwnRoom.best_on(self, played: Layout) -> Best? {
   if played == @layout { @best } else { none }
 }
 
-pub fn OwnRoom.add_finish(edit self, played: Layout, finish: Finish) {
+pub fn OwnRoom.add_finish(edit self, played: Layout, finish: Finish) -> ignorable NewRecords {
   claim @name == old @name and @layout == old @layout
   claim if played != @layout { @best == old @best }
   claim if played == @layout {
@@ -48,9 +48,10 @@ pub fn OwnRoom.add_finish(edit self, played: Layout, finish: Finish) {
     }
   }
 
-  if played == @layout {
-    @best = better_of(Best { fewest_ticks: finish.ticks, most_foam: finish.foam }, @best)
-  }
+  if played != @layout { return NewRecords {} }
+  (best, news) = after_win(@best, finish)
+  @best = best
+  news
 }
 
 pub fn OwnRoom.renamed(self, name: Name) -> OwnRoom {

@@ -8,10 +8,11 @@ test "a copy's name says that it's one, if that fits" {
 
 test "a win on any other layout sets no record" {
   var room = OwnRoom("Den", Layout.empty())
-  room.add_finish(Layout.of_level(:attic), Finish { ticks: 1, foam: 60 })
+  expect room.add_finish(Layout.of_level(:attic), Finish { ticks: 1, foam: 60 }) == NewRecords {}
   expect room.best is none
   room.add_finish(Layout.empty(), Finish { ticks: 900, foam: 3 })
-  room.add_finish(Layout.empty(), Finish { ticks: 950, foam: 4 })
+  expect room.add_finish(Layout.empty(), Finish { ticks: 950, foam: 4 })
+    == NewRecords { is_roundest: true }
   expect room.best_on(Layout.empty()) == Best { fewest_ticks: 900, most_foam: 4 }
   expect room.best_on(Layout.of_level(:attic)) is none
 }

@@ -37,6 +37,12 @@ pub fn NewRecords.new(finish: Finish, stood: Best?) -> NewRecords {
   }
 }
 
+// A room's records once a win is added to those that stood, and which of them it has set.
+pub fn after_win(stood: Best?, finish: Finish) -> (Best, NewRecords) {
+  climb = Best { fewest_ticks: finish.ticks, most_foam: finish.foam }
+  (better_of(climb, stood), NewRecords(finish, stood))
+}
+
 // A room is saved under its name, so that rooms can be added or reordered.
 pub type Records { rooms: Map<Text, Best> = Map() }
 pub Records is Json
@@ -51,7 +57,8 @@ fn salvage(text: Str) -> Records? {
   saved = json.parse_with(text, lenient) catch _ { return none }
   var records = Records()
   for room in try saved.at("rooms").as_object() {
-    if json.try_decode<Best>(room.value.json()) is some(best) { records.merge(room.name, best) }
+    best = json.try_decode<Best>(room.value.json()) else continue
+    records.rooms[room.name] = better_of(best, records.rooms.get(room.name))
   }
 
   records
@@ -59,7 +66,7 @@ fn salvage(text: Str) -> Records? {
 
 pub fn Records.best(self, level: Level) -> Best? { @rooms.get(level.name) }
 
-pub fn Records.add(edit self, level: Level, finish: Finish) {
+pub fn Records.add(edit self, level: Level, finish: Finish) -> ignorable NewRecords {
   claim @best(level) is some(best)
     and best.fewest_ticks <= finish.ticks
     and best.most_foam >= finish.foam
@@ -80,11 +87,9 @@ pub fn Records.add(edit self, level: Level, finish: Finish) {
       and after.most_foam >= before.most_foam
   }
 
-  @merge(level.name, Best { fewest_ticks: finish.ticks, most_foam: finish.foam })
-}
-
-fn Records.merge(edit self, name: Str, best: Best) {
-  @rooms[name] = better_of(best, @rooms.get(name))
+  (best, news) = after_win(@best(level), finish)
+  @rooms[level.name] = best
+  news
 }
 
 pub fn Records.first_unfinished(self) -> Level? {
