@@ -2,7 +2,8 @@
 import widgets/dialog
 import widgets/shortcuts
 import ./commands
-import ./play { Place }
+import ./here { Place }
+import ./play
 import ./rules/attraction { Attraction, full_charge }
 import ./rules/game { Game }
 import ./rules/scene { Scene }
@@ -51,7 +52,7 @@ fn is_below_loft(scene: Scene) -> Bool { scene.room.rugs.any(rug => rug.top < sc
 
 pub view Advice() {
   <div class="advice" class.finished={play.game.finish is not none}>
-    <p id="advice" role="status">{advice_for(play.game, play.place)}</p>
+    <p id="advice" role="status">{advice_for(play.game, here.place)}</p>
     <p class="keys"><kbd>"←"</kbd><kbd>"→"</kbd>" run "<kbd>"Space"</kbd>" jump"</p>
   </div>
 }

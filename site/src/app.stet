@@ -5,11 +5,12 @@ import widgets/toasts
 import widgets/tooltips
 import ./advice { Advice, Help }
 import ./commands { Toolbar }
+import ./controls
 import ./editing
 import ./editor { Editor, editor_key_down, undo_key_down }
 import ./gauges { Gauges }
+import ./here
 import ./input { button_for }
-import ./play
 import ./room_buttons { RoomButtons }
 import ./room_picker { RoomPicker }
 import ./sharing { ShareDialog }
@@ -21,7 +22,7 @@ var listener = shortcuts.Listener()
 
 fn key_down(event: KeyEvent) {
   // A Mac doesn't report a key that's let go while Command is down.
-  if event.meta { play.step_away() }
+  if event.meta { controls.step_away() }
   if editing.room is not none {
     if undo_key_down(event) { return }
     editor_key_down(event)
@@ -31,7 +32,7 @@ fn key_down(event: KeyEvent) {
     event.prevent_default()
 
     // A pause lets go of every key, so a repeat would pass for a fresh press.
-    if not event.repeat { play.press(event.code, button) }
+    if not event.repeat { controls.press(event.code, button) }
     return
   }
 
@@ -42,8 +43,8 @@ fn key_down(event: KeyEvent) {
 
 fn key_up(event: KeyEvent) {
   // Some browsers would click the focused button when a jump's Space comes up.
-  if play.held.is_down(event.code) { event.prevent_default() }
-  play.release(event.code)
+  if controls.held.is_down(event.code) { event.prevent_default() }
+  controls.release(event.code)
 }
 
 view Page() {
@@ -64,14 +65,14 @@ view Page() {
 }
 
 view Playing() {
-  <header class="masthead" class.custom={play.place is not :house(_)}>
+  <header class="masthead" class.custom={here.place is not :house(_)}>
     <h1>"The " <em>"Static"</em> " Cat"</h1>
     <div class="names">
       <p id="room">
-        if play.place is :house(level) { "{level.number()}. " }
-        {play.title}
+        if here.place is :house(level) { "{level.number()}. " }
+        {here.title}
       </p>
-      if play.time_to_beat is some(ticks) { <p id="to-beat">"Time to beat {clock_text(ticks)}"</p> }
+      if here.time_to_beat is some(ticks) { <p id="to-beat">"Time to beat {clock_text(ticks)}"</p> }
     </div>
     <div class="room-buttons"><RoomButtons/></div>
     <Toolbar/>

@@ -1,5 +1,8 @@
 // The cards that lie over the room when play has stopped.
 import ./commands
+import ./controls
+import ./doors
+import ./here
 import ./play
 import ./room_buttons { RoomButtons }
 import ./rules/game { Finish }
@@ -8,11 +11,11 @@ import ./rules/room { room_width }
 import ./words { best_text, clock_text }
 
 pub view Cards() {
-  if play.is_paused {
+  if controls.is_paused {
     <section class="notice" aria-label="Paused">
       <h2>"Paws"</h2>
       <p>"Move or jump to carry on."</p>
-      <footer><button class="primary" on.click={play.resume()}>"Resume"</button></footer>
+      <footer><button class="primary" on.click={controls.resume()}>"Resume"</button></footer>
     </section>
   } else if play.game.finish is some(finish) {
     <FinishCard finish={finish}/>
@@ -39,14 +42,14 @@ view FinishCard(finish: Finish) {
   <section
     class="notice finish"
     class.on-right={wardrobe.middle() < room_width / 2.0}
-    class.beside={play.place is not :house(_)}
+    class.beside={here.place is not :house(_)}
     role="alert"
   >
     <h2>{verdict(finish.foam)}</h2>
     <p id="result">
       "On the wardrobe in {clock_text(finish.ticks)}, wearing {finish.foam.with_noun("piece")} of foam."
     </p>
-    if play.time_to_beat is some(ticks) {
+    if here.time_to_beat is some(ticks) {
       <p id="challenge">
         if beats(finish, ticks) {
           "You beat the time of {clock_text(ticks)}!"
@@ -55,23 +58,25 @@ view FinishCard(finish: Finish) {
         }
       </p>
     }
-    if play.best is some(best) {
+    if here.best is some(best) {
       <p id="best" class="muted">{best_text(best)}</p>
     }
-    if news_text(play.news.is_fastest, play.news.is_roundest) is some(text) {
+    if news_text(here.news.is_fastest, here.news.is_roundest) is some(text) {
       <p id="news">{text}</p>
     }
-    if play.place == :house(:attic) { <p>"That was the last wardrobe. The van can wait."</p> }
+    if here.place == :house(:attic) { <p>"That was the last wardrobe. The van can wait."</p> }
     <footer>
-      if play.place is :house(level) {
-        <button on.click={play.enter(play.place)}>"Play again"</button>
+      if here.place is :house(level) {
+        <button on.click={doors.restart()}>"Play again"</button>
         if level.next() is some(next) {
-          <button class="primary" autofocus on.click={play.enter(:house(next))}>"Next room"</button>
+          <button class="primary" autofocus on.click={doors.enter(:house(next))}>
+            "Next room"
+          </button>
         } else {
           <button class="primary" autofocus on.click={commands.run(:rooms)}>"See the house"</button>
         }
       } else {
-        <button class="primary" autofocus on.click={play.enter(play.place)}>"Play again"</button>
+        <button class="primary" autofocus on.click={doors.restart()}>"Play again"</button>
         <RoomButtons/>
       }
     </footer>

@@ -1,8 +1,9 @@
 // What the toolbar's buttons and the shortcut keys do.
 import icons { Icon }
 import widgets/shortcuts
+import ./controls
+import ./doors
 import ./editing
-import ./play
 import ./saved
 
 pub table Command | label: Str         | keys: Str {
@@ -26,7 +27,7 @@ pub type Panel = rooms | help
 pub var panel: Panel? = none
 
 fn open(next: Panel) {
-  play.step_away()
+  controls.step_away()
   @panel = next
 }
 
@@ -40,8 +41,8 @@ pub fn shortcut_list() -> List<shortcuts.Command<Command>> {
 
 pub fn run(command: Command) {
   match command {
-    :restart => play.enter(play.place)
-    :pause => if play.is_paused { play.resume() } else { play.pause() }
+    :restart => doors.restart()
+    :pause => if controls.is_paused { controls.resume() } else { controls.pause() }
     :rooms => open(:rooms)
     :mute => saved.toggle_sound()
     :help => open(:help)
@@ -54,7 +55,7 @@ pub view Toolbar() {
   <div class="toolbar">
     <Tool command={:rooms} icon={icons.house}/>
     <Tool command={:restart} icon={icons.rotate_ccw}/>
-    <Tool command={:pause} icon={icons.pause} aria-pressed={play.is_paused}/>
+    <Tool command={:pause} icon={icons.pause} aria-pressed={controls.is_paused}/>
     <Tool
       command={:mute}
       icon={if saved.is_muted { icons.volume_x } else { icons.volume_2 }}

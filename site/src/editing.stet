@@ -1,6 +1,7 @@
 // The room that's open in the editor, and what's selected in it.
+import ./controls
+import ./doors
 import ./own_rooms
-import ./play
 import ./rules/changes { Change, changed }
 import ./rules/edits { Direction, Edits }
 import ./rules/layout { Layout }
@@ -27,8 +28,8 @@ pub live can_undo = @room is some(current) and @open_edits?.can_undo(current) ==
 pub live can_redo = @room is some(current) and @open_edits?.can_redo(current) == true
 
 pub fn open(room_id: Str) {
-  play.step_away()
-  play.enter_own(room_id)
+  controls.step_away()
+  doors.enter_own(room_id)
   @id = room_id
   @choice = none
   @reason = none

@@ -1,11 +1,11 @@
 // What can be done with a room that isn't one of the house's, above it and on its finish card.
 import ./editing
+import ./here
 import ./own_rooms
-import ./play
 import ./sharing { share }
 
 pub view RoomButtons() {
-  match play.place {
+  match here.place {
     :house(_) => {}
     :own(id, _) => {
       <button on.click={editing.open(id)}>"Edit"</button>
@@ -13,6 +13,6 @@ pub view RoomButtons() {
         "Share"
       </button>
     }
-    :guest(_) => <button disabled={own_rooms.is_loading} on.click={play.keep()}>"Keep"</button>
+    :guest(_) => <button disabled={own_rooms.is_loading} on.click={here.keep()}>"Keep"</button>
   }
 }

@@ -4,9 +4,10 @@ import icons { Icon }
 import widgets/dialog
 import ./art/frame { draw_still }
 import ./art/pen { keep_painted }
+import ./doors
 import ./editing
+import ./here { Place }
 import ./own_rooms
-import ./play { Place }
 import ./rules/house { Level }
 import ./rules/layout { Layout }
 import ./rules/own_room { OwnRoom }
@@ -32,7 +33,7 @@ action ask_to_delete(id: Text, name: Text) {
 pub view RoomPicker(on.close) {
   fn enter(place: Place) {
     editing.close()
-    play.enter(place)
+    doors.enter(place)
     on.close()
   }
 
@@ -120,8 +121,8 @@ view Tile(place: Place, title: Str, best: Best?, idea: Str, children: view(), on
   <div class="tile">
     <button
       class="plain"
-      autofocus={place == play.place}
-      aria-current={place == play.place}
+      autofocus={place == here.place}
+      aria-current={place == here.place}
       on.click={on.enter()}
     >
       <canvas

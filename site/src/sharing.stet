@@ -4,8 +4,10 @@ import router
 import widgets/dialog
 import widgets/toasts
 import ./commands
+import ./controls
+import ./doors
 import ./editing
-import ./play
+import ./here
 import ./rules/link { Invitation, invitation_to }
 import ./rules/own_room { OwnRoom }
 
@@ -21,7 +23,7 @@ pub fn share(room: OwnRoom) {
     return
   }
 
-  play.step_away()
+  controls.step_away()
   link = "{window.origin}{window.location.pathname}#{invitation.fragment()}"
   @shown = link
   copy_link(link)
@@ -59,16 +61,16 @@ pub view ShareDialog() {
 task open_link {
   restart on router.fragment()
 
-  if router.fragment().is_empty() and play.place is not :guest(_) { return }
+  if router.fragment().is_empty() and here.place is not :guest(_) { return }
   @shown = none
   commands.close_panel()
   editing.close()
-  if Invitation.read(router.fragment()) is some(invitation) { return play.visit(invitation) }
+  if Invitation.read(router.fragment()) is some(invitation) { return doors.visit(invitation) }
 
   if not router.fragment().is_empty() {
     toasts.show("That link is damaged. Ask for it to be sent again.", kind: :warning, duration: 15s)
     router.replace("/")
   }
 
-  play.enter(play.usual_place())
+  doors.enter(here.usual_place())
 }

@@ -7,10 +7,12 @@ import ./art/furniture { draw_backdrop }
 import ./art/pen { fresh_pen, keep_painted }
 import ./art/signs { draw_signs, top_of_signs }
 import ./cards { Cards }
+import ./controls
+import ./here
 import ./play
 import ./rules/room { room_height, room_width }
 
-live has_signs = play.place == :house(:bedroom)
+live has_signs = here.place == :house(:bedroom)
 
 fn paint_actors(canvas: HTMLCanvasElement) {
   if fresh_pen(canvas) is some(pen) {
@@ -25,7 +27,8 @@ fn animate(canvas: HTMLCanvasElement) {
   loop {
     paint_actors(canvas)
     now = await Window.next_frame()
-    play.advance((now - (last_frame else now)) / 1000.0)
+    seconds = (now - (last_frame else now)) / 1000.0
+    if not controls.is_paused { play.advance(seconds, controls.held.controls()) }
     last_frame = now
   }
 }
@@ -65,14 +68,14 @@ pub view Stage() {
   <div class="stage" style.object-position="{pan()}% 50%">
     <canvas
       id="backdrop"
-      key={play.place}
+      key={here.place}
       width="1920"
       height="1080"
       aria-hidden="true"
       on.mount={
         await keep_painted(
           element,
-          pen => draw_backdrop(pen, play.place.room(), play.place.paper()),
+          pen => draw_backdrop(pen, here.place.room(), here.place.paper()),
         )
       }
     ></canvas>
@@ -81,7 +84,7 @@ pub view Stage() {
       width="1920"
       height="1080"
       role="img"
-      aria-label="{play.title}, with a cat and a tall wardrobe"
+      aria-label="{here.title}, with a cat and a tall wardrobe"
       on.mount={await animate(element)}
     ></canvas>
     if way_to_wardrobe(@width_shown) is some(side) {
