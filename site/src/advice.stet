@@ -72,7 +72,7 @@ pub view Help(on.close) {
       <li><b>"Radiators"</b>" drop her charge and her foam. The pile stays where it falls."</li>
     </ul>
     <p>"Run with ← and →, or A and D. Jump with Space, ↑ or W, and keep it held to bounce."</p>
-    <shortcuts.Sheet commands={commands.shortcut_list()}/>
+    <shortcuts.Sheet commands={commands.shortcuts_for(commands.on_this_screen())}/>
     <footer><button class="primary" on.click={on.close()}>"Close"</button></footer>
   </dialog.Dialog>
 }

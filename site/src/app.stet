@@ -1,51 +1,20 @@
 // The Static Cat: rub up a charge, cling to the balloons, and reach the top of the wardrobe.
 import widgets/dialog
-import widgets/shortcuts
 import widgets/toasts
 import widgets/tooltips
 import ./advice { Advice, Help }
 import ./commands { Toolbar }
-import ./controls
 import ./editing
-import ./editor { Editor, editor_key_down, undo_key_down }
+import ./editor { Editor }
 import ./gauges { Gauges }
 import ./here
-import ./input { button_for }
+import ./keys { key_down, key_up }
 import ./room_buttons { RoomButtons }
 import ./room_picker { RoomPicker }
 import ./sharing { ShareDialog }
 import ./stage { Stage }
 import ./touch_pad { TouchPad }
 import ./words { clock_text }
-
-var listener = shortcuts.Listener()
-
-fn key_down(event: KeyEvent) {
-  // A Mac doesn't report a key that's let go while Command is down.
-  if event.meta { controls.step_away() }
-  if editing.room is not none {
-    if undo_key_down(event) { return }
-    editor_key_down(event)
-  } else if event.ctrl or event.alt or event.meta {
-    return
-  } else if button_for(event.code) is some(button) {
-    event.prevent_default()
-
-    // A pause lets go of every key, so a repeat would pass for a fresh press.
-    if not event.repeat { controls.press(event.code, button) }
-    return
-  }
-
-  if not event.repeat and @listener.press(event, commands.shortcut_list()) is some(command) {
-    commands.run(command)
-  }
-}
-
-fn key_up(event: KeyEvent) {
-  // Some browsers would click the focused button when a jump's Space comes up.
-  if controls.held.is_down(event.code) { event.prevent_default() }
-  controls.release(event.code)
-}
 
 view Page() {
   <main

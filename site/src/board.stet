@@ -5,6 +5,7 @@ import ./art/frame { draw_still }
 import ./art/pen { keep_painted }
 import ./dragging
 import ./editing
+import ./keys { moves_or_removes }
 import ./rules/layout { Layout }
 import ./rules/part { Part }
 import ./rules/room { room_height, room_width, whole_floor_y }
@@ -71,6 +72,7 @@ pub view Board(layout: Layout) {
         style.left="{across(box.right)}%"
         style.top="{down(box.top + box.bottom) / 2.0}%"
         on.pointerdown={dragging.begin(event, part, is_by_edge: true)}
+        // This keeps the pointer, as a Handle's does.
         on.pointermove={}
       ></div>
     }
@@ -91,12 +93,10 @@ view Handle(layout: Layout, part: Part) {
     // The smaller of two is in front, so that each can be picked.
     style.z-index="{1_000_000 - (@box.right - @box.left) * (@box.bottom - @box.top)}"
     on.pointerdown={dragging.begin(event, part)}
+    // What hears moves keeps its pointer until that's let go, even off the board. The moves
+    // themselves bubble up to the board, which knows the scale.
     on.pointermove={}
     on.click={editing.select(part)}
-    on.keydown={
-      if event.key.starts_with("Arrow") or event.key is "Delete" | "Backspace" {
-        editing.select(part)
-      }
-    }
+    on.keydown={if moves_or_removes(event) { editing.select(part) }}
   ></button>
 }

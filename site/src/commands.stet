@@ -16,11 +16,10 @@ pub table Command | label: Str         | keys: Str {
   redo            | "Redo"             | "mod+shift+z"
 }
 
-table applies(command: Command, is_editing: Bool) -> Bool {
-  :restart or :pause | true  => false
-  :undo or :redo     | false => false
-  _                  | _     => true
-}
+// These work only in play, on both screens, and only in the editor.
+pub const play_commands: List<Command> = [:restart, :pause]
+pub const shared_commands: List<Command> = [:rooms, :mute, :help]
+pub const editor_commands: List<Command> = [:undo, :redo]
 
 pub type Panel = rooms | help
 
@@ -33,10 +32,17 @@ fn open(next: Panel) {
 
 pub fn close_panel() { @panel = none }
 
-pub fn shortcut_list() -> List<shortcuts.Command<Command>> {
-  Command.all
-    .filter(id => applies(id, editing.room is not none))
-    .map(id => shortcuts.Command { id, label: id.label, keys: id.keys })
+pub fn shortcuts_for(offered: [Command]) -> List<shortcuts.Command<Command>> {
+  offered.map(id => shortcuts.Command { id, label: id.label, keys: id.keys })
+}
+
+// Those that work on the screen that's showing, for the help to list.
+pub fn on_this_screen() -> List<Command> {
+  if editing.room is none {
+    play_commands + shared_commands
+  } else {
+    shared_commands + editor_commands
+  }
 }
 
 pub fn run(command: Command) {

@@ -1,51 +1,17 @@
 // The screen on which a room is built.
 import icons { Icon }
-import widgets/shortcuts
 import ./board { Board }
-import ./commands { Command, Tool }
+import ./commands { Tool }
 import ./dragging
 import ./editing
 import ./inspector { Inspector }
 import ./own_rooms
 import ./rules/layout { foam_limit }
 import ./rules/own_room { OwnRoom }
-import ./rules/thing { Shape, grid }
+import ./rules/thing { Shape }
 import ./sharing { share }
 import ./typing
 import ./words { best_text, not_won, noun_for }
-
-// The arrows and Delete work wherever the focus is, so a thing can be moved as soon as it's added.
-pub fn editor_key_down(event: KeyEvent) {
-  if event.in_text_field or event.ctrl or event.alt or event.meta { return }
-  if editing.selected is none { return }
-  step = if event.shift { 5 * grid } else { grid }
-  match event.key {
-    "ArrowLeft" => editing.nudge(-step, 0)
-    "ArrowRight" => editing.nudge(step, 0)
-    "ArrowUp" => editing.nudge(0, -step)
-    "ArrowDown" => editing.nudge(0, step)
-    "Delete" | "Backspace" => if not event.repeat { editing.remove() }
-    "Escape" => dragging.cancel()
-    else => return
-  }
-
-  event.prevent_default()
-}
-
-// The shortcuts' listener leaves these keys to a field that has the cursor, so they're heard here.
-pub fn undo_key_down(event: KeyEvent) -> Bool {
-  keys = shortcuts.keys_of(event)
-  command = [Command.undo, Command.redo].first_where(it => keys == it.keys) else return false
-  event.prevent_default()
-  if event.repeat { return true }
-  if not typing.is_under_way() {
-    commands.run(command)
-  } else if command == :undo {
-    typing.take_back()
-  }
-
-  true
-}
 
 pub view Editor(room: OwnRoom) {
   live layout = dragging.preview else room.layout
