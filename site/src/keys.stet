@@ -80,8 +80,7 @@ pub fn moves_or_removes(event: KeyEvent) -> Bool {
   edit_for(event.key) is some(:nudge(_, _) | :remove)
 }
 
-// This works wherever the focus is, short of a field, so a thing can be moved as soon as it's
-// added.
+// The part needn't have the focus, so a thing can be moved as soon as it's added.
 fn edit_selected(event: KeyEvent, wanted: Edit) {
   if event.in_text_field or has_modifier(event) or editing.selected is none { return }
   step = if event.shift { 5 * grid } else { grid }
